@@ -1,0 +1,23 @@
+# Notes
+
+## Open questions about the spec
+- **Which placement is better when each wins somewhere?** The spec says only "by exact counts". The
+  fewest failed disks at which the counts differ decide, since fewer failures are likelier. At the
+  same number of disks, no dead rack comes before a dead rack. The report says when the loser wins
+  elsewhere. The expected amount lost never decides, and doesn't break a tie.
+- **Do a dead rack's disks count toward the limit?** Taken as no: the rack is dead, and then that
+  many disks fail in the other racks. One rack is dead at a time.
+- **What is a chance?** The spec gives no failure rates, so it's the share of combinations that lose
+  something, given that exactly that many disks fail. With racks of unequal size, "any one rack"
+  weighs each combination of a rack and other disks equally, and not each rack.
+
+## Rules that must always hold
+1. A piece is lost exactly when fewer of its copies or fragments remain than it needs.
+2. Every combination that loses something is counted, and only once, however many pieces it destroys.
+3. Chances and expected amounts are exact. Rounding never makes a risk look like none, or like
+   certainty.
+4. Every warning names real disks whose failure really loses what it says, and no risk within the
+   limit goes without a warning.
+5. A tie is declared exactly when all the counts are equal. A placement that's nowhere better never
+   wins, and the order of the two files doesn't matter.
+6. A map with a mistake in it is refused, and never reported as safe.
