@@ -1,0 +1,46 @@
+// These tests run the real main on a simulated machine.
+import server/scenarios { CommandResult, run_command, start_command }
+
+const racks = "rack east holds e1 e2\nrack west holds w1 w2\n"
+
+// Two mirrored pieces, each with a copy in both racks.
+const across = racks + "piece a size 10 needs 1 on e1 w1\npiece b size 5 needs 1 on e2 w2\n"
+
+fn with_tool(scene: fn()) {
+  scenarios.run(
+    main,
+    autostart: false,
+    files: [("across", across), ("empty", ""), ("typo", racks + "piece a size 1 needs 1 on e3")],
+    scene,
+  )
+}
+
+fn refusal(exit_code: u8, message: Str) -> CommandResult {
+  CommandResult { exit_code, stderr: "diskloss: {message}\n" }
+}
+
+test "reports on one map" with scenarios {
+  expected = """
+    across: 4 disks in 2 racks, 2 pieces of total size 15
+
+    """
+  with_tool(() => {
+    expect run_command("across") == CommandResult { stdout: expected }
+  })
+}
+
+test "a map that's wrong or missing gets a message and no report" with scenarios {
+  with_tool(() => {
+    expect run_command("typo") == refusal(1, "typo:3: no rack holds disk e3")
+    expect run_command("empty") == refusal(1, "empty: the map has no pieces")
+    expect run_command("absent") == refusal(2, "absent: no such file or folder")
+  })
+}
+
+test "a reader that goes away ends the tool with 141" with scenarios {
+  with_tool(() => {
+    process = start_command("across")
+    process.close_output()
+    expect process.wait_for_exit(1m) == 141
+  })
+}

@@ -1,0 +1,57 @@
+const racks = "rack east holds e1 e2\nrack west holds w1\n"
+
+test "reads racks and pieces in any order, with comments, CR LF and a byte-order mark" {
+  placement = parse(
+    "\u{feff}piece a#1 size 7 needs 2 on w1 e1 w1 # twice on w1\r\n\r\n# the racks\r\n{racks}"
+  )
+  expect placement.disk_names == ["e1", "e2", "w1"]
+  expect placement.racks
+    == [Rack { name: "east", disks: [0, 1] }, Rack { name: "west", disks: [2] }]
+  expect placement.pieces
+    == [Piece { name: "a#1", size: Nat.from_u64(7), needs: 2, disks: [2, 0, 2] }]
+}
+
+// Returns the complaint about some lines that follow the two racks.
+fn complaint(lines: Str) -> Text {
+  _ = parse("{racks}{lines}") catch mistake {
+    return if mistake.line is some(line) { "{line}: {mistake.message}" } else { mistake.message }
+  }
+
+  "accepted"
+}
+
+const bad_piece = "3: expected 'piece NAME size NUMBER needs NUMBER on DISK...'"
+const bad_size = "3: the size must be a whole number, with no sign or unit"
+const bad_needs = "3: 'needs' must be from 1 to 2, the number of copies or fragments listed"
+
+test complaint {
+  ""                                => "the map has no pieces"
+  "peice a size 1 needs 1 on e1"    => "3: expected a line that starts with 'rack' or 'piece'"
+  "rack north holds"                => "3: expected 'rack NAME holds DISK...'"
+  "rack north n1 n2"                => "3: expected 'rack NAME holds DISK...'"
+  "rack east holds e3"              => "3: rack east is declared twice"
+  "rack north holds e1"             => "3: disk e1 is declared twice"
+  "rack north holds n1 n1"          => "3: disk n1 is declared twice"
+  "rack north holds n\u{1b}[2J"     => "3: the line has a control character"
+  "piece a size 1 needs 1 on"       => bad_piece
+  "piece a size 1 on e1 e2 w1"      => bad_piece
+  "piece a size -1 needs 1 on e1"   => bad_size
+  "piece a size 5GB needs 1 on e1"  => bad_size
+  "piece a size 1 needs 0 on e1 e2" => bad_needs
+  "piece a size 1 needs 3 on e1 e2" => bad_needs
+  "piece a size 1 needs 99999999999999999999 on e1 e2" => bad_needs
+  "piece a size 1 needs 1 on e1 e9" => "3: no rack holds disk e9"
+  "piece a size 1 needs 1 on e1\npiece a size 1 needs 1 on e2" => "4: piece a is declared twice"
+  "piece a size 0 needs 2 on e1 e2" => "accepted"
+}
+
+test "a damaged map is refused, or still has each disk in one rack" (position: u8, byte: u8?) {
+  var bytes = copy "{racks}piece a size 10 needs 2 on e1 e2 w1 # note\n".bytes
+  index = Int(position) % bytes.size
+  if byte is some(new_byte) { bytes[index] = new_byte } else { bytes.truncate(index) }
+
+  placement = parse(bytes.utf8_lossy()) catch _ { return }
+  disk_count = placement.disk_names.size
+  expect placement.racks.flat_map(rack => rack.disks) == List.filled_by(disk_count, disk => disk)
+  expect placement.pieces.all(piece => piece.disks.all(disk => disk < disk_count))
+}

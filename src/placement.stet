@@ -1,0 +1,21 @@
+// Disks, racks, and where each piece of data lives.
+import big { Nat }
+
+// A position in a placement's `disk_names`.
+pub type Disk = Size
+
+pub data Rack { name: Text, disks: List<Disk> }
+
+// `disks` has an entry for each copy or fragment, so a disk that holds two of them appears twice.
+// A copy is just a fragment of a piece that needs only one.
+pub data Piece { name: Text, size: Nat, needs: Int, disks: List<Disk> }
+  where 1 <= needs <= disks.size
+
+// Each disk is in exactly one rack.
+pub data Placement { disk_names: List<Text>, racks: List<Rack>, pieces: List<Piece> }
+
+pub fn Placement.total_size(self) -> Nat {
+  var total = Nat.zero()
+  for piece in @pieces { total = total.add(piece.size) }
+  total
+}
