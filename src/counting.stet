@@ -1,0 +1,153 @@
+// Counts the combinations of failed disks that lose at least one piece.
+//
+// The search fails disks in order, so it meets each combination once. It stops as soon as a piece
+// is lost, since every way to finish the combination then loses, and as soon as no piece can be
+// lost with the failures that are left.
+import big { Nat }
+import ./placement { Disk }
+
+// All that counting needs to know of a piece. It's lost when more than `spare` of the entries of
+// `disks` have failed.
+pub data Exposure { disks: List<Disk>, spare: Size }
+
+// Returns the number of ways to choose k of `disk_count` disks, for each k from 0 to `limit`.
+pub fn combinations(disk_count: Size, limit: Size) -> List<Nat> {
+  pascal_triangle(disk_count, limit)[disk_count]
+}
+
+// Returns how many combinations of k disks lose something, for each k from 0 to `limit`.
+// `disk_count` is the number of disks that can fail, including those that no exposure names.
+pub fn count_losing(exposures: [Exposure], disk_count: Size, limit: Size) -> List<Nat> {
+  positions = search_positions(exposures)
+  var search = Search { disk_count, choose: pascal_triangle(disk_count, limit) }
+  var threats = List<Threat>()
+  for exposure in exposures { threats.push(search.add(exposure, positions)) }
+
+  var counts: List<Nat> = [Nat.zero()]
+  for failures in 1..=limit {
+    counts.push(
+      search.count(0, threats.filter(threat => search.is_live(threat, failures)), failures)
+    )
+  }
+
+  counts
+}
+
+// Row n has the number of ways to choose k of n, for each k from 0 to `limit`.
+fn pascal_triangle(last_row: Size, limit: Size) -> List<List<Nat>> {
+  one = Nat.from_u64(1)
+  var rows: List<List<Nat>> = [
+    List.filled_by(limit + 1, k => if k == 0 { one } else { Nat.zero() }),
+  ]
+  for n in 0..last_row {
+    row = List.filled_by(limit + 1, k => if k == 0 { one } else { rows[n][k - 1].add(rows[n][k]) })
+    rows.push(row)
+  }
+
+  rows
+}
+
+// Gives each disk that's named its position in the search. The other disks come after these.
+fn search_positions(exposures: [Exposure]) -> Map<Disk, Size> {
+  var positions = Map<Disk, Size>()
+  for exposure in exposures {
+    for disk in exposure.disks {
+      if not positions.has(disk) { positions.put(disk, positions.size) }
+    }
+  }
+
+  positions
+}
+
+// What one disk holds of one piece. A piece's shares are stored together, in the search's order,
+// and end with one that holds nothing.
+type Share {
+  position: Size,
+  fragments: Size,
+  remaining: Size,  // the fragments in this share and the piece's later ones
+  largest: Size,    // the most fragments in any one of those shares
+}
+
+// A piece partway through the search: its next undecided share, and how many more fragments it can
+// lose and survive.
+type Threat { share: Size, spare: Int }
+
+type Search { disk_count: Size, choose: List<List<Nat>>, shares: List<Share> = [] }
+
+// Stores a piece's shares, and returns the piece as it is before any disk has failed.
+fn Search.add(edit self, exposure: Exposure, positions: Map<Disk, Size>) -> Threat {
+  first = @shares.size
+  placed =
+    exposure.disks.map(disk => positions.get(disk) else panic("every disk has a position")).sorted()
+  for run in placed.chunks_by(position => position) {
+    @shares.push(Share { position: run[0], fragments: run.size, remaining: 0, largest: 0 })
+  }
+
+  @shares.push(Share { position: @disk_count, fragments: 0, remaining: 0, largest: 0 })
+  for at in reverse first..@shares.size - 1 {
+    @shares[at].remaining = @shares[at].fragments + @shares[at + 1].remaining
+    @shares[at].largest = max(@shares[at].fragments, @shares[at + 1].largest)
+  }
+
+  Threat { share: first, spare: exposure.spare }
+}
+
+// Returns false only if this many more failures can't lose the piece.
+fn Search.is_live(self, threat: Threat, failures: Int) -> Bool {
+  share = @shares[threat.share]
+  threat.spare < min(share.remaining, failures * share.largest)
+}
+
+// Counts the ways to fail exactly `failures` of the disks from position `first` on, so that one of
+// the threats is lost.
+fn Search.count(edit self, first: Int, take threats: List<Threat>, failures: Int) -> Nat {
+  require failures >= 1
+
+  var total = Nat.zero()
+  for next_failed in first..=@disk_count - failures {
+    if threats.is_empty() { break }
+    if @after_failure(threats, next_failed, failures - 1) is some(rest) {
+      if failures > 1 {
+        total = total.add(@count(next_failed + 1, rest, failures - 1))
+      }
+    } else {
+      total = total.add(@choose[@disk_count - next_failed - 1][failures - 1])
+    }
+
+    @survive(edit threats, next_failed, failures)
+  }
+
+  total
+}
+
+// Returns the threats that are live after this disk fails, or none if its failure loses a piece.
+fn Search.after_failure(
+  self,
+  threats: [Threat],
+  position: Int,
+  failures_left: Int,
+) -> List<Threat>? {
+  var rest = List<Threat>()
+  for threat in threats {
+    share = @shares[threat.share]
+    next = if share.position == position {
+      Threat { share: threat.share + 1, spare: threat.spare - share.fragments }
+    } else {
+      threat
+    }
+
+    if next.spare < 0 { return none }
+    if @is_live(next, failures_left) { rest.push(next) }
+  }
+
+  rest
+}
+
+// Moves the threats past a disk that doesn't fail, and drops those that are then safe.
+fn Search.survive(self, edit threats: List<Threat>, position: Int, failures: Int) {
+  for edit threat in threats {
+    if @shares[threat.share].position == position { threat.share += 1 }
+  }
+
+  threats.retain(threat => @is_live(threat, failures))
+}

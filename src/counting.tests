@@ -1,0 +1,45 @@
+import random
+
+// The plain version tries every set of disks.
+fn plain_counts(exposures: [Exposure], disk_count: Size) -> List<Nat> {
+  var counts = List.filled(disk_count + 1, u64(0))
+  for failed in 0..1 << disk_count {
+    if exposures.any(each => each.disks.count(disk => ((failed >> disk) & 1) == 1) > each.spare) {
+      counts[failed.count_ones()] += 1
+    }
+  }
+
+  counts.map(count => Nat.from_u64(count))
+}
+
+fn texts(counts: [Nat]) -> Text { counts.map(count => count.decimal()).join(" ") }
+
+test "the counts are those of trying every set of disks" (seed: u64) {
+  var rng = random.new(seed)
+  disk_count = 1 + rng.below(10)
+  var exposures = List<Exposure>()
+  for _ in 0..rng.below(7) {
+    disks = List.filled_by(1 + rng.below(7), _ => Size(rng.below(disk_count)))
+    exposures.push(Exposure { disks, spare: max(rng.below(disks.size), rng.below(disks.size)) })
+  }
+
+  expected = plain_counts(exposures, disk_count)
+  limit = rng.below(disk_count + 1)
+  expect count_losing(exposures, disk_count, disk_count) == expected
+  expect count_losing(exposures, disk_count, limit) == expected[..limit + 1]
+}
+
+test "a combination that destroys several pieces counts once" {
+  pair = Exposure { disks: [0, 1], spare: 1 }
+  expect texts(count_losing([pair, pair], 4, 4)) == "0 0 1 2 1"
+  expect texts(count_losing([pair, Exposure { disks: [1, 2], spare: 1 }], 4, 4)) == "0 0 2 3 1"
+}
+
+test "two fragments on one disk are lost together" {
+  expect texts(count_losing([Exposure { disks: [0, 1, 0], spare: 1 }], 3, 3)) == "0 1 2 1"
+}
+
+test "combinations are exact beyond 64 bits" {
+  expect texts(combinations(5, 6)) == "1 5 10 10 5 1 0"
+  expect "{combinations(100, 50)[50]}" == "100891344545564193334812497256"
+}
