@@ -6,13 +6,15 @@ import system
 import ./map_file
 import ./placement { Placement }
 import ./report
+import ./risk
 
 // Counts the combinations of disk failures that lose data.
 data Options {
-  map: cli.File,  // the racks, and where each piece of data lives
+  map: cli.File,    // the racks, and where each piece of data lives
+  up_to: Size = 4,  // the most disks that fail at once
 }
 
-Options is cli.Cli { map as "MAP" }
+Options is cli.Cli { map as "MAP", up_to as "-n --up-to N" }
 
 type Failure { exit_code: u8, message: Text }
 
@@ -34,7 +36,9 @@ fn load(file: cli.File) -> Placement {
 }
 
 fn run(options: Options) {
-  output = report.heading(name_of(options.map), load(options.map))
+  placement = load(options.map)
+  output =
+    report.of_placement(name_of(options.map), placement, risk.assess(placement, options.up_to))
   io.with_stdout(print => print(output)) catch e {
     fail Failure { exit_code: lost_output, message: "the output is incomplete: {e.text()}" }
   }

@@ -23,9 +23,26 @@ test "reports on one map" with scenarios {
   expected = """
     across: 4 disks in 2 racks, 2 pieces of total size 15
 
+    No dead rack
+    failed  combinations  losing  chance of loss
+         0             1       0  0 = 0%
+         1             4       0  0 = 0%
+         2             6       2  1/3 = 33.33...%
+         3             4       4  1 = 100%
+         4             1       1  1 = 100%
+
     """
   with_tool(() => {
     expect run_command("across") == CommandResult { stdout: expected }
+  })
+}
+
+test "the limit may be 0 or more than there are disks, but not negative" with scenarios {
+  with_tool(() => {
+    expect run_command("across -n 0").stdout.contains("0 = 0%")
+    expect not run_command("across -n 1").stdout.contains("1/3")
+    expect run_command("across --up-to 1000000000000") == run_command("across")
+    expect run_command("across --up-to -1").exit_code == 2
   })
 }
 

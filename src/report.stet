@@ -1,9 +1,30 @@
 // Words the results for a terminal.
+import unicode
 import ./placement { Placement }
+import ./risk { Row }
 
-pub fn heading(name: Str, placement: Placement) -> Text {
+pub fn of_placement(name: Str, placement: Placement, rows: [Row]) -> Text {
+  heading(name, placement) + risk_table("No dead rack", rows)
+}
+
+fn heading(name: Str, placement: Placement) -> Text {
   disks = placement.disk_names.size.with_noun("disk")
   racks = placement.racks.size.with_noun("rack")
   pieces = placement.pieces.size.with_noun("piece")
   "{name}: {disks} in {racks}, {pieces} of total size {placement.total_size()}\n"
+}
+
+fn risk_table(title: Str, rows: [Row]) -> Text {
+  var cells: List<List<Text>> = [["failed", "combinations", "losing", "chance of loss"]]
+  for failures, row in rows {
+    chance = row.chance()
+    cells.push([
+      "{failures}",
+      "{row.combinations}",
+      "{row.losing}",
+      "{chance.exact()} = {chance.percent()}",
+    ])
+  }
+
+  "\n{title}\n" + unicode.format_table(cells, [:right, :right, :right])
 }
