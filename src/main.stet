@@ -12,6 +12,7 @@ import ./risk
 data Options {
   map: cli.File,    // the racks, and where each piece of data lives
   up_to: Size = 4,  // the most disks that fail at once
+  each_rack: Bool,  // also print a table for each dead rack
 }
 
 Options is cli.Cli { map as "MAP", up_to as "-n --up-to N" }
@@ -37,8 +38,8 @@ fn load(file: cli.File) -> Placement {
 
 fn run(options: Options) {
   placement = load(options.map)
-  output =
-    report.of_placement(name_of(options.map), placement, risk.assess(placement, options.up_to))
+  assessment = risk.assess(placement, options.up_to)
+  output = report.of_placement(name_of(options.map), placement, assessment, options.each_rack)
   io.with_stdout(print => print(output)) catch e {
     fail Failure { exit_code: lost_output, message: "the output is incomplete: {e.text()}" }
   }

@@ -6,11 +6,19 @@ const racks = "rack east holds e1 e2\nrack west holds w1 w2\n"
 // Two mirrored pieces, each with a copy in both racks.
 const across = racks + "piece a size 10 needs 1 on e1 w1\npiece b size 5 needs 1 on e2 w2\n"
 
+// The same pieces, with both copies of one in the same rack.
+const lopsided = racks + "piece a size 10 needs 1 on e1 w1\npiece b size 5 needs 1 on e1 e2\n"
+
 fn with_tool(scene: fn()) {
   scenarios.run(
     main,
     autostart: false,
-    files: [("across", across), ("empty", ""), ("typo", racks + "piece a size 1 needs 1 on e3")],
+    files: [
+      ("across", across),
+      ("lopsided", lopsided),
+      ("empty", ""),
+      ("typo", racks + "piece a size 1 needs 1 on e3"),
+    ],
     scene,
   )
 }
@@ -31,9 +39,30 @@ test "reports on one map" with scenarios {
          3             4       4  1 = 100%
          4             1       1  1 = 100%
 
+    Any one rack dead, and failed disks in the others
+    failed  combinations  losing  chance of loss
+         0             2       0  0 = 0%
+         1             4       4  1 = 100%
+         2             2       2  1 = 100%
+
     """
   with_tool(() => {
     expect run_command("across") == CommandResult { stdout: expected }
+  })
+}
+
+test "--each-rack adds a table for each rack" with scenarios {
+  expected = """
+    Rack east dead, and failed disks in the others
+    failed  combinations  losing  chance of loss
+         0             1       1  1 = 100%
+
+    Rack west dead, and failed disks in the others
+    failed  combinations  losing  chance of loss
+         0             1       0  0 = 0%
+    """
+  with_tool(() => {
+    expect run_command("lopsided -n 0 --each-rack").stdout.contains(expected)
   })
 }
 

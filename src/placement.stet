@@ -11,6 +11,13 @@ pub data Rack { name: Text, disks: List<Disk> }
 pub data Piece { name: Text, size: Nat, needs: Int, disks: List<Disk> }
   where 1 <= needs <= disks.size
 
+pub fn Piece.is_lost(self, down: [Disk]) -> Bool {
+  // A piece is lost exactly when fewer of its copies or fragments remain than it needs.
+  claim result == (@disks.count(disk => not down.has(disk)) < @needs)
+
+  @disks.count(disk => down.has(disk)) > @disks.size - @needs
+}
+
 // Each disk is in exactly one rack.
 pub data Placement { disk_names: List<Text>, racks: List<Rack>, pieces: List<Piece> }
 

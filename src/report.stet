@@ -1,10 +1,25 @@
 // Words the results for a terminal.
 import unicode
 import ./placement { Placement }
-import ./risk { Row }
+import ./risk { Assessment, Row }
 
-pub fn of_placement(name: Str, placement: Placement, rows: [Row]) -> Text {
-  heading(name, placement) + risk_table("No dead rack", rows)
+pub fn of_placement(
+  name: Str,
+  placement: Placement,
+  assessment: Assessment,
+  shows_each_rack: Bool,
+) -> Text {
+  var text = heading(name, placement)
+  text.add(risk_table("No dead rack", assessment.no_rack))
+  text.add(risk_table("Any one rack dead, and failed disks in the others", assessment.any_rack))
+  if shows_each_rack {
+    for index, rack in placement.racks {
+      title = "Rack {rack.name} dead, and failed disks in the others"
+      text.add(risk_table(title, assessment.each_rack[index]))
+    }
+  }
+
+  text
 }
 
 fn heading(name: Str, placement: Placement) -> Text {

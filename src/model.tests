@@ -1,0 +1,78 @@
+// A slow and obvious model, written from the spec's words. It calls nothing of the program's.
+import random
+
+pub data Stored { size: Int, needs: Int, disks: List<Int> }
+
+// Disk 3 is named d3, and racks and pieces are named by their positions too, as r0 and p0.
+pub data World { rack_count: Int, rack_of: List<Int>, pieces: List<Stored> }
+
+// Racks may be of unequal size, and a disk may hold nothing, or several fragments of one piece.
+pub fn random_world(seed: u64) -> World {
+  var rng = random.new(seed)
+  rack_count = 1 + rng.below(3)
+  rack_of = List.filled_by(rack_count + rng.below(6), disk => if disk < rack_count {
+    disk
+  } else {
+    Int(rng.below(rack_count))
+  })
+
+  var pieces = List<Stored>()
+  for _ in 0..=rng.below(5) {
+    disks = List.filled_by(1 + rng.below(6), _ => Int(rng.below(rack_of.size)))
+    needs = 1 + min(rng.below(disks.size), rng.below(disks.size))
+    pieces.push(Stored { size: rng.below(20), needs, disks })
+  }
+
+  World { rack_count, rack_of, pieces }
+}
+
+pub fn World.map_text(self) -> Text {
+  var text = ""
+  for rack in 0..@rack_count { text.add("rack r{rack} holds {names(@disks_in(rack))}\n") }
+  for index, piece in @pieces {
+    text.add("piece p{index} size {piece.size} needs {piece.needs} on {names(piece.disks)}\n")
+  }
+
+  text
+}
+
+fn names(disks: [Int]) -> Text { disks.map(disk => "d{disk}").join(" ") }
+
+fn World.disks(self) -> List<Int> { List.filled_by(@rack_of.size, disk => disk) }
+
+pub fn World.disks_in(self, rack: Int?) -> List<Int> {
+  @disks().filter(disk => @rack_of[disk] == rack)
+}
+
+// Returns the positions of the pieces that don't survive.
+pub fn World.lost_pieces(self, dead_rack: Int?, failed: [Int]) -> List<Int> {
+  var lost = List<Int>()
+  for index, piece in @pieces {
+    remaining = piece.disks.count(disk => @rack_of[disk] != dead_rack and not failed.has(disk))
+    if remaining < piece.needs { lost.push(index) }
+  }
+
+  lost
+}
+
+pub data Tally { combinations: Int = 0, losing: Int = 0 }
+
+// Tries every set of up to `limit` disks, beside each of the given dead racks in turn.
+pub fn World.tallies(self, dead_racks: [Int?], limit: Int) -> List<Tally> {
+  var tallies = List<Tally>()
+  for dead_rack in dead_racks {
+    for bits in 0..1 << @rack_of.size {
+      failed = @disks().filter(disk => ((bits >> disk) & 1) == 1)
+      if failed.size > limit or failed.any(disk => @rack_of[disk] == dead_rack) { continue }
+      lost = @lost_pieces(dead_rack, failed)
+      tallies.grow_to(failed.size + 1, Tally {})
+      edit tally = tallies[failed.size]
+      tally.combinations += 1
+      if not lost.is_empty() { tally.losing += 1 }
+    }
+  }
+
+  tallies
+}
+
+pub fn World.every_rack(self) -> List<Int?> { List.filled_by(@rack_count, rack => some(rack)) }

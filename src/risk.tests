@@ -1,0 +1,20 @@
+import ./map_file
+import ./model { Tally }
+
+fn small(number: Nat) -> Int {
+  number.to_integer().to_int() else panic("the world is small")
+}
+
+fn tallies(rows: [Row]) -> List<Tally> {
+  rows.map(row => Tally { combinations: small(row.combinations), losing: small(row.losing) })
+}
+
+test "every row agrees with the model" (seed: u64) {
+  world = model.random_world(seed)
+  limit = Int(seed % 10)
+  assessment = assess(map_file.parse(world.map_text()), limit)
+  expect tallies(assessment.no_rack) == world.tallies([none], limit)
+  expect tallies(assessment.any_rack) == world.tallies(world.every_rack(), limit)
+  expect assessment.each_rack.map(rows => tallies(rows))
+    == world.every_rack().map(rack => world.tallies([rack], limit))
+}
