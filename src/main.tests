@@ -32,18 +32,18 @@ test "reports on one map" with scenarios {
     across: 4 disks in 2 racks, 2 pieces of total size 15
 
     No dead rack
-    failed  combinations  losing  chance of loss
-         0             1       0  0 = 0%
-         1             4       0  0 = 0%
-         2             6       2  1/3 = 33.33...%
-         3             4       4  1 = 100%
-         4             1       1  1 = 100%
+    failed  combinations  losing  chance of loss   expected amount lost
+         0             1       0  0 = 0%           0
+         1             4       0  0 = 0%           0
+         2             6       2  1/3 = 33.33...%  5/2 = 2.5
+         3             4       4  1 = 100%         15/2 = 7.5
+         4             1       1  1 = 100%         15
 
     Any one rack dead, and failed disks in the others
-    failed  combinations  losing  chance of loss
-         0             2       0  0 = 0%
-         1             4       4  1 = 100%
-         2             2       2  1 = 100%
+    failed  combinations  losing  chance of loss  expected amount lost
+         0             2       0  0 = 0%          0
+         1             4       4  1 = 100%        15/2 = 7.5
+         2             2       2  1 = 100%        15
 
     """
   with_tool(() => {
@@ -54,12 +54,12 @@ test "reports on one map" with scenarios {
 test "--each-rack adds a table for each rack" with scenarios {
   expected = """
     Rack east dead, and failed disks in the others
-    failed  combinations  losing  chance of loss
-         0             1       1  1 = 100%
+    failed  combinations  losing  chance of loss  expected amount lost
+         0             1       1  1 = 100%        5
 
     Rack west dead, and failed disks in the others
-    failed  combinations  losing  chance of loss
-         0             1       0  0 = 0%
+    failed  combinations  losing  chance of loss  expected amount lost
+         0             1       0  0 = 0%          0
     """
   with_tool(() => {
     expect run_command("lopsided -n 0 --each-rack").stdout.contains(expected)

@@ -55,7 +55,7 @@ pub fn World.lost_pieces(self, dead_rack: Int?, failed: [Int]) -> List<Int> {
   lost
 }
 
-pub data Tally { combinations: Int = 0, losing: Int = 0 }
+pub data Tally { combinations: Int = 0, losing: Int = 0, amount_lost: Int = 0 }
 
 // Tries every set of up to `limit` disks, beside each of the given dead racks in turn.
 pub fn World.tallies(self, dead_racks: [Int?], limit: Int) -> List<Tally> {
@@ -69,6 +69,7 @@ pub fn World.tallies(self, dead_racks: [Int?], limit: Int) -> List<Tally> {
       edit tally = tallies[failed.size]
       tally.combinations += 1
       if not lost.is_empty() { tally.losing += 1 }
+      tally.amount_lost += lost.sum(piece => @pieces[piece].size)
     }
   }
 

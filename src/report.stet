@@ -1,5 +1,6 @@
 // Words the results for a terminal.
 import unicode
+import ./fraction { Fraction }
 import ./placement { Placement }
 import ./risk { Assessment, Row }
 
@@ -30,7 +31,9 @@ fn heading(name: Str, placement: Placement) -> Text {
 }
 
 fn risk_table(title: Str, rows: [Row]) -> Text {
-  var cells: List<List<Text>> = [["failed", "combinations", "losing", "chance of loss"]]
+  var cells: List<List<Text>> = [
+    ["failed", "combinations", "losing", "chance of loss", "expected amount lost"],
+  ]
   for failures, row in rows {
     chance = row.chance()
     cells.push([
@@ -38,8 +41,14 @@ fn risk_table(title: Str, rows: [Row]) -> Text {
       "{row.combinations}",
       "{row.losing}",
       "{chance.exact()} = {chance.percent()}",
+      amount_text(row.expected_loss()),
     ])
   }
 
   "\n{title}\n" + unicode.format_table(cells, [:right, :right, :right])
+}
+
+fn amount_text(amount: Fraction) -> Text {
+  exact = amount.exact()
+  if exact.has('/') { "{exact} = {amount.decimal()}" } else { exact }
 }

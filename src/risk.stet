@@ -6,9 +6,17 @@ import ./fraction { Fraction }
 import ./placement { Disk, Piece, Placement }
 
 // The combinations of one number of failed disks. In a list of rows, that number is the index.
-pub data Row { combinations: Nat, losing: Nat }
+pub data Row {
+  combinations: Nat,
+  losing: Nat,       // those that lose at least one piece
+  amount_lost: Nat,  // the size of what each one loses, added up over all of them
+}
 
 pub fn Row.chance(self) -> Fraction { Fraction { numerator: @losing, denominator: @combinations } }
+
+pub fn Row.expected_loss(self) -> Fraction {
+  Fraction { numerator: @amount_lost, denominator: @combinations }
+}
 
 // With a dead rack, the failed disks are those of the other racks.
 pub data Assessment {
@@ -31,12 +39,16 @@ pub fn assess(placement: Placement, limit: Size) -> Assessment {
 fn rows_with_dead(placement: Placement, dead: [Disk], limit: Size) -> List<Row> {
   disk_count = placement.disk_names.size - dead.size
   most_failures = min(limit, disk_count)
-  var exposures = List<Exposure>(), is_already_lost = false
+  var exposures = List<Exposure>(), size_by_shape = Map<Exposure, Nat>()
+  var is_already_lost = false, size_already_lost = Nat.zero()
   for piece in placement.pieces {
     if exposure_of(piece, dead) is some(exposure) {
+      edit size = size_by_shape.get_or_insert(exposure.shape(), Nat.zero())
+      size = size.add(piece.size)
       exposures.push(exposure)
     } else {
       is_already_lost = true
+      size_already_lost = size_already_lost.add(piece.size)
     }
   }
 
@@ -47,7 +59,25 @@ fn rows_with_dead(placement: Placement, dead: [Disk], limit: Size) -> List<Row> 
     counting.count_losing(exposures, disk_count, most_failures)
   }
 
-  List.filled_by(most_failures + 1, k => Row { combinations: combinations[k], losing: losing[k] })
+  amounts = amounts_lost(size_by_shape, disk_count, most_failures)
+  List.filled_by(most_failures + 1, k => Row {
+    combinations: combinations[k],
+    losing: losing[k],
+    amount_lost: amounts[k].add(size_already_lost.mul(combinations[k])),
+  })
+}
+
+// Unlike chances, amounts do add up across pieces. So each piece contributes its size once for
+// every combination that loses it, whatever else that combination loses.
+fn amounts_lost(size_by_shape: Map<Exposure, Nat>, disk_count: Size, limit: Size) -> List<Nat> {
+  var amounts = List.filled(limit + 1, Nat.zero())
+  for shape, size in size_by_shape {
+    for failures, count in counting.count_losing([shape], disk_count, limit) {
+      amounts[failures] = amounts[failures].add(size.mul(count))
+    }
+  }
+
+  amounts
 }
 
 // Returns what's left of a piece without the dead disks, or none if they lose it by themselves.
@@ -71,5 +101,9 @@ fn totals(lists: [List<Row>]) -> List<Row> {
 }
 
 fn Row.plus(self, other: Row) -> Row {
-  Row { combinations: @combinations.add(other.combinations), losing: @losing.add(other.losing) }
+  Row {
+    combinations: @combinations.add(other.combinations),
+    losing: @losing.add(other.losing),
+    amount_lost: @amount_lost.add(other.amount_lost),
+  }
 }

@@ -6,7 +6,11 @@ fn small(number: Nat) -> Int {
 }
 
 fn tallies(rows: [Row]) -> List<Tally> {
-  rows.map(row => Tally { combinations: small(row.combinations), losing: small(row.losing) })
+  rows.map(row => Tally {
+    combinations: small(row.combinations),
+    losing: small(row.losing),
+    amount_lost: small(row.amount_lost),
+  })
 }
 
 test "every row agrees with the model" (seed: u64) {
