@@ -45,6 +45,10 @@ test "reports on one map" with scenarios {
          1             4       4  1 = 100%        15/2 = 7.5
          2             2       2  1 = 100%        15
 
+    Warning: losing 2 disks (e1 w1) destroys 1 piece (a)
+    Warning: losing rack east and 1 disk (w1) destroys 1 piece (a)
+    Warning: losing rack west and 1 disk (e1) destroys 1 piece (a)
+
     """
   with_tool(() => {
     expect run_command("across") == CommandResult { stdout: expected }
@@ -63,6 +67,15 @@ test "--each-rack adds a table for each rack" with scenarios {
     """
   with_tool(() => {
     expect run_command("lopsided -n 0 --each-rack").stdout.contains(expected)
+  })
+}
+
+test "a rack that loses data by itself is a warning, and no loss means none" with scenarios {
+  with_tool(() => {
+    expect run_command("lopsided -n 0").stdout
+      .ends_with("\n\nWarning: losing rack east destroys 1 piece (b)\n")
+    expect run_command("across -n 0").stdout
+      .ends_with("\n\nNo warnings: none of these combinations loses data.\n")
   })
 }
 

@@ -11,11 +11,12 @@ pub data Rack { name: Text, disks: List<Disk> }
 pub data Piece { name: Text, size: Nat, needs: Int, disks: List<Disk> }
   where 1 <= needs <= disks.size
 
-pub fn Piece.is_lost(self, down: [Disk]) -> Bool {
+// `dead` are the disks of a dead rack, and `failed` are any others that are down.
+pub fn Piece.is_lost(self, dead: [Disk], failed: [Disk]) -> Bool {
   // A piece is lost exactly when fewer of its copies or fragments remain than it needs.
-  claim result == (@disks.count(disk => not down.has(disk)) < @needs)
+  claim result == (@disks.count(disk => not dead.has(disk) and not failed.has(disk)) < @needs)
 
-  @disks.count(disk => down.has(disk)) > @disks.size - @needs
+  @disks.count(disk => dead.has(disk) or failed.has(disk)) > @disks.size - @needs
 }
 
 // Each disk is in exactly one rack.

@@ -4,6 +4,7 @@ import parallel
 import ./counting { Exposure }
 import ./fraction { Fraction }
 import ./placement { Disk, Piece, Placement }
+import ./witness { Loss }
 
 // The combinations of one number of failed disks. In a list of rows, that number is the index.
 pub data Row {
@@ -18,22 +19,32 @@ pub fn Row.expected_loss(self) -> Fraction {
   Fraction { numerator: @amount_lost, denominator: @combinations }
 }
 
-// With a dead rack, the failed disks are those of the other racks.
+// The risk with one dead rack, or with none. There's a row for each number of failed disks from 0
+// to the limit, or until the disks run out. They're the disks outside the dead rack.
+pub data Scenario { rows: List<Row>, warning: Loss? }
+
 pub data Assessment {
-  no_rack: List<Row>,
-  each_rack: List<List<Row>>,  // in the order of the placement's racks
-  any_rack: List<Row>,         // their totals, so a combination is a rack and a set of other disks
+  no_rack: Scenario,
+  each_rack: List<Scenario>,  // in the order of the placement's racks
+  any_rack: List<Row>,        // their totals, so a combination is a rack and a set of other disks
 }
 
-// Each list has a row for each number of failed disks from 0 to `limit`, or until the disks run
-// out.
 pub fn assess(placement: Placement, limit: Size) -> Assessment {
-  each_rack = parallel.map(placement.racks, rack => rows_with_dead(placement, rack.disks, limit))
-  Assessment {
-    no_rack: rows_with_dead(placement, [], limit),
-    any_rack: totals(each_rack),
-    each_rack,
+  each_rack = parallel.map(placement.racks, rack => scenario(placement, rack.disks, limit))
+  Assessment { no_rack: scenario(placement, [], limit), any_rack: totals(each_rack), each_rack }
+}
+
+fn scenario(placement: Placement, dead: [Disk], limit: Size) -> Scenario {
+  rows = rows_with_dead(placement, dead, limit)
+  smallest = witness.smallest_loss(placement, dead)
+  warning = if smallest is some(loss) and loss.failed.size <= limit { smallest } else { none }
+
+  // The counts and the warning are found in unrelated ways, so each checks the other.
+  if rows.find_where(row => not row.losing.is_zero()) != warning.map(loss => loss.failed.size) {
+    panic("the counts and the warning disagree about the fewest disks that lose data")
   }
+
+  Scenario { rows, warning }
 }
 
 fn rows_with_dead(placement: Placement, dead: [Disk], limit: Size) -> List<Row> {
@@ -82,17 +93,27 @@ fn amounts_lost(size_by_shape: Map<Exposure, Nat>, disk_count: Size, limit: Size
 
 // Returns what's left of a piece without the dead disks, or none if they lose it by themselves.
 fn exposure_of(piece: Piece, dead: [Disk]) -> Exposure? {
-  claim (result is none) == piece.is_lost(dead)
+  claim (result is none) == piece.is_lost(dead, [])
+  claim if result is some(left) {
+    every failed: List<Disk> {
+      piece.is_lost(dead, failed) == (left.disks.count(disk => failed.has(disk)) > left.spare)
+    }
+  }
 
   disks = piece.disks.filter(disk => not dead.has(disk))
+  prove every failed: List<Disk> {
+    piece.disks.count(disk => not dead.has(disk) and not failed.has(disk))
+      == disks.size - disks.count(disk => failed.has(disk))
+  }
+
   Exposure { spare: try Size.of(disks.size - piece.needs), disks }
 }
 
-// A larger rack leaves fewer disks to fail, so its list may be shorter.
-fn totals(lists: [List<Row>]) -> List<Row> {
+// A larger rack leaves fewer disks to fail, so it may have fewer rows.
+fn totals(scenarios: [Scenario]) -> List<Row> {
   var sums = List<Row>()
-  for rows in lists {
-    for failures, row in rows {
+  for each_scenario in scenarios {
+    for failures, row in each_scenario.rows {
       if failures < sums.size { sums[failures] = sums[failures].plus(row) } else { sums.push(row) }
     }
   }

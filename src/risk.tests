@@ -17,8 +17,8 @@ test "every row agrees with the model" (seed: u64) {
   world = model.random_world(seed)
   limit = Int(seed % 10)
   assessment = assess(map_file.parse(world.map_text()), limit)
-  expect tallies(assessment.no_rack) == world.tallies([none], limit)
+  expect tallies(assessment.no_rack.rows) == world.tallies([none], limit)
   expect tallies(assessment.any_rack) == world.tallies(world.every_rack(), limit)
-  expect assessment.each_rack.map(rows => tallies(rows))
+  expect assessment.each_rack.map(rack => tallies(rack.rows))
     == world.every_rack().map(rack => world.tallies([rack], limit))
 }
