@@ -3,6 +3,7 @@ import cli
 import io
 import printf
 import system
+import ./comparison
 import ./map_file
 import ./placement { Placement }
 import ./report
@@ -10,12 +11,13 @@ import ./risk
 
 // Counts the combinations of disk failures that lose data.
 data Options {
-  map: cli.File,    // the racks, and where each piece of data lives
-  up_to: Size = 4,  // the most disks that fail at once
-  each_rack: Bool,  // also print a table for each dead rack
+  map: cli.File,     // the racks, and where each piece of data lives
+  other: cli.File?,  // another placement on the same disks, to compare with it
+  up_to: Size = 4,   // the most disks that fail at once
+  each_rack: Bool,   // also print a table for each dead rack
 }
 
-Options is cli.Cli { map as "MAP", up_to as "-n --up-to N" }
+Options is cli.Cli { map as "MAP", other as "OTHER", up_to as "-n --up-to N" }
 
 type Failure { exit_code: u8, message: Text }
 
@@ -36,10 +38,38 @@ fn load(file: cli.File) -> Placement {
   }
 }
 
-fn run(options: Options) {
+fn report_on_one(options: Options) -> Text {
   placement = load(options.map)
   assessment = risk.assess(placement, options.up_to)
-  output = report.of_placement(name_of(options.map), placement, assessment, options.each_rack)
+  report.of_placement(name_of(options.map), placement, assessment, options.each_rack)
+}
+
+fn report_on_two(options: Options, other: cli.File) -> Text {
+  names = report.Names { first: name_of(options.map), second: name_of(other) }
+  first = load(options.map)
+  second = load(other)
+  if comparison.mismatched_disk(first, second) is some(disk) {
+    message = "can't compare the maps: they don't both have disk {disk} in the same rack"
+    fail Failure { exit_code: invalid_map, message }
+  }
+
+  first_risk = risk.assess(first, options.up_to)
+  second_risk = risk.assess(second, options.up_to)
+  sections = [
+    report.of_placement(names.first, first, first_risk, options.each_rack),
+    report.of_placement(names.second, second, second_risk, options.each_rack),
+    report.of_comparison(names, comparison.contests(first_risk, second_risk)),
+  ]
+  sections.join("\n") + report.size_note(first, second)
+}
+
+fn run(options: Options) {
+  output = if options.other is some(other) {
+    report_on_two(options, other)
+  } else {
+    report_on_one(options)
+  }
+
   io.with_stdout(print => print(output)) catch e {
     fail Failure { exit_code: lost_output, message: "the output is incomplete: {e.text()}" }
   }

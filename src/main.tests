@@ -1,5 +1,5 @@
 // These tests run the real main on a simulated machine.
-import server/scenarios { CommandResult, run_command, start_command }
+import server/scenarios { CommandResult, run_command, start_command, write_file }
 
 const racks = "rack east holds e1 e2\nrack west holds w1 w2\n"
 
@@ -85,6 +85,55 @@ test "the limit may be 0 or more than there are disks, but not negative" with sc
     expect not run_command("across -n 1").stdout.contains("1/3")
     expect run_command("across --up-to 1000000000000") == run_command("across")
     expect run_command("across --up-to -1").exit_code == 2
+  })
+}
+
+test "two maps get a report each, and a verdict that says where the loser wins" with scenarios {
+  verdict = """
+    Combinations that lose data
+    failure             together  across  better
+    0 disks                    0       0  tie
+    a rack                     1       0  across
+    1 disk                     0       0  tie
+    a rack and 1 disk          2       4  together
+    2 disks                    1       2  together
+    a rack and 2 disks         2       2  tie
+
+    Better: across, with 0 against 1 for the failure of a rack.
+    Trade-off: together wins a later row, with 2 against 4 for the failure of a rack and 1 disk.
+
+    """
+  with_tool(() => {
+    write_file(
+      "together",
+      racks + "piece a size 10 needs 1 on e1 e2\npiece b size 5 needs 1 on e1 e2",
+    )
+    reports = ["together", "across"].map(name => run_command("{name} -n 2").stdout)
+    expect run_command("together across -n 2")
+      == CommandResult { stdout: (reports + [verdict]).join("\n") }
+    expect run_command("across lopsided").stdout.contains("Better: across, with 0 against 1 for")
+  })
+}
+
+test "equal counts are a tie, even if the amounts differ" with scenarios {
+  with_tool(() => {
+    write_file(
+      "crossed",
+      racks + "piece a size 1 needs 1 on e1 w2\npiece b size 1 needs 1 on e2 w1",
+    )
+    tie = "\nTie: the counts are equal in every row.\n"
+    expect run_command("across across").stdout.ends_with(tie)
+    expect run_command("across crossed").stdout
+      .ends_with("{tie}Note: the maps hold different amounts of data, 15 and 2.\n")
+  })
+}
+
+test "maps of different disks aren't compared" with scenarios {
+  with_tool(() => {
+    write_file("larger", across + "rack north holds n1")
+    expect run_command("across larger")
+      == refusal(1, "can't compare the maps: they don't both have disk n1 in the same rack")
+    expect run_command("across typo") == refusal(1, "typo:3: no rack holds disk e3")
   })
 }
 

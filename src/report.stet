@@ -1,5 +1,6 @@
 // Words the results for a terminal.
 import unicode
+import ./comparison { Contest, Side }
 import ./fraction { Fraction }
 import ./placement { Placement }
 import ./risk { Assessment, Row }
@@ -80,4 +81,57 @@ fn warning(placement: Placement, dead_rack: Str?, loss: Loss) -> Text {
   if loss.pieces.size > max_pieces_named { pieces.push("...") }
   lost = "{loss.pieces.size.with_noun("piece")} ({pieces.join(" ")})"
   "Warning: losing {causes.join(" and ")} destroys {lost}\n"
+}
+
+// What the two placements are called.
+pub data Names { first: Text, second: Text }
+
+fn Names.of_side(self, side: Side) -> Text {
+  if side is :first { @first } else { @second }
+}
+
+pub fn of_comparison(names: Names, contests: [Contest]) -> Text {
+  var cells: List<List<Text>> = [["failure", names.first, names.second, "better"]]
+  for contest in contests {
+    better = if contest.winner() is some(side) { names.of_side(side) } else { "tie" }
+    cells.push([failure_text(contest), "{contest.first}", "{contest.second}", better])
+  }
+
+  grid = unicode.format_table(cells, [:left, :right, :right])
+  "Combinations that lose data\n{grid}\n{verdict_text(names, contests)}"
+}
+
+fn verdict_text(names: Names, contests: [Contest]) -> Text {
+  :win(side, at) =
+    comparison.decide(contests) else return "Tie: the counts are equal in every row.\n"
+
+  var text = "Better: {names.of_side(side)}, {margin_text(contests[at], side)}.\n"
+  loser: Side = if side is :first { :second } else { :first }
+  if contests.first_where(contest => contest.winner() == loser) is some(upset) {
+    text.add("Trade-off: {names.of_side(loser)} wins a later row, {margin_text(upset, loser)}.\n")
+  }
+
+  text
+}
+
+fn margin_text(contest: Contest, winner: Side) -> Text {
+  counts = match winner {
+    :first => "{contest.first} against {contest.second}"
+    :second => "{contest.second} against {contest.first}"
+  }
+
+  "with {counts} for the failure of {failure_text(contest)}"
+}
+
+fn failure_text(contest: Contest) -> Text {
+  disks = contest.failures.with_noun("disk")
+  if not contest.has_dead_rack { return disks }
+  if contest.failures == 0 { "a rack" } else { "a rack and {disks}" }
+}
+
+// A placement that leaves data out has less to lose, which could pass for being safer.
+pub fn size_note(first: Placement, second: Placement) -> Text {
+  (first_size, second_size) = (first.total_size(), second.total_size())
+  if first_size == second_size { return "" }
+  "Note: the maps hold different amounts of data, {first_size} and {second_size}.\n"
 }

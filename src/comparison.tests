@@ -1,0 +1,57 @@
+import ./map_file
+import ./model { World }
+import ./risk
+
+fn verdict(first: World, second: World, limit: Size) -> Verdict {
+  decide(
+    contests(
+      risk.assess(map_file.parse(first.map_text()), limit),
+      risk.assess(map_file.parse(second.map_text()), limit),
+    )
+  )
+}
+
+// The losing counts in the order that decides, so that the lesser list is the better one.
+fn ranking(world: World, limit: Size) -> List<Int> {
+  with_rack = world.tallies(world.every_rack(), limit)
+  var counts = List<Int>()
+  for failures, tally in world.tallies([none], limit) {
+    counts.push(tally.losing)
+    if with_rack.get(failures) is some(rack_tally) { counts.push(rack_tally.losing) }
+  }
+
+  counts
+}
+
+test "the verdict agrees with the model, and a higher limit keeps the winner" (
+  seed: u64,
+  step: u8,
+) {
+  first = model.random_world(seed)
+  var second = copy first
+  for index, edit piece in second.pieces {
+    piece.disks[0] = (piece.disks[0] + step + index) % first.rack_of.size
+  }
+
+  limit = Int(seed % 5)
+  (ours, theirs) = (ranking(first, limit), ranking(second, limit))
+  found = verdict(first, second, limit)
+  expect (found is :tie) == (ours == theirs)
+  expect (found is :win(:first, _)) == (ours < theirs)
+  if found is not :tie { expect verdict(first, second, limit + 1) == found }
+}
+
+fn mismatch_with(racks: Str) -> Text? {
+  piece = "\npiece p size 1 needs 1 on a"
+  mismatched_disk(
+    map_file.parse("rack x holds a b\nrack y holds c{piece}"),
+    map_file.parse("{racks}{piece}"),
+  )
+}
+
+test mismatch_with {
+  "rack y holds c\nrack x holds b a"   => none
+  "rack x holds a\nrack y holds b c"   => "b"
+  "rack x holds a b"                   => "c"
+  "rack x holds a b\nrack y holds c d" => "d"
+}
