@@ -2,7 +2,9 @@
 //
 // The search fails disks in order, so it meets each combination once. It stops as soon as a piece
 // is lost, since every way to finish the combination then loses, and as soon as no piece can be
-// lost with the failures that are left.
+// lost with the failures that are left. Pieces that are in the same state after different
+// failures have the same future, so those counts are remembered. That's what makes a regular
+// layout, such as RAID groups or a ring, quick at any limit.
 import big { Nat }
 import ./placement { Disk }
 
@@ -29,9 +31,14 @@ pub fn combinations(disk_count: Size, limit: Size) -> List<Nat> {
 
 // Returns how many combinations of k disks lose something, for each k from 0 to `limit`.
 // `disk_count` is the number of disks that can fail, including those that no exposure names.
-pub fn count_losing(exposures: [Exposure], disk_count: Size, limit: Size) -> List<Nat> {
+pub fn count_losing(
+  exposures: [Exposure],
+  disk_count: Size,
+  limit: Size,
+  memory: Size = default_memory,
+) -> List<Nat> {
   positions = search_positions(exposures)
-  var search = Search { disk_count, choose: pascal_triangle(disk_count, limit) }
+  var search = Search { disk_count, choose: pascal_triangle(disk_count, limit), memory }
   var threats = List<Threat>()
   for exposure in exposures { threats.push(search.add(exposure, positions)) }
 
@@ -59,16 +66,28 @@ fn pascal_triangle(last_row: Size, limit: Size) -> List<List<Nat>> {
   rows
 }
 
-// Gives each disk that's named its position in the search. The other disks come after these.
+// Gives each disk that's named its position in the search. The other disks come after these. Any
+// order gives the same counts, but finishing one piece before starting another leaves fewer states.
 fn search_positions(exposures: [Exposure]) -> Map<Disk, Size> {
   var positions = Map<Disk, Size>()
-  for exposure in exposures {
-    for disk in exposure.disks {
+  while nearest_to_placed(exposures, positions) is some(index) {
+    for disk in exposures[index].disks {
       if not positions.has(disk) { positions.put(disk, positions.size) }
     }
   }
 
   positions
+}
+
+// Of the pieces that have a disk with no position, finds the one that has the fewest.
+fn nearest_to_placed(exposures: [Exposure], positions: Map<Disk, Size>) -> Size? {
+  var nearest: Size? = none, fewest = Int.max_value()
+  for index, exposure in exposures {
+    unplaced = exposure.disks.count(disk => not positions.has(disk))
+    if 0 < unplaced < fewest { (nearest, fewest) = (index, unplaced) }
+  }
+
+  nearest
 }
 
 // What one disk holds of one piece. A piece's shares are stored together, in the search's order,
@@ -84,7 +103,24 @@ type Share {
 // lose and survive.
 type Threat { share: Size, spare: Int }
 
-type Search { disk_count: Size, choose: List<List<Nat>>, shares: List<Share> = [] }
+// All that a count depends on.
+type State { first: Int, failures: Int, threats: List<Threat> }
+
+// A state is worth remembering if it's slow to count, and simple enough that it may come up again.
+const min_failures_remembered = 4
+const max_threats_remembered = 256
+
+// Bounds the memory for remembered counts to some tens of megabytes. It doesn't limit the input.
+const default_memory = 2_000_000
+
+type Search {
+  disk_count: Size,
+  choose: List<List<Nat>>,
+  shares: List<Share> = [],
+  known: Map<State, Nat> = Map(),
+  memory: Size,  // how much `known` may hold, in units the size of a threat
+  memory_used: Int = 0,
+}
 
 // Stores a piece's shares, and returns the piece as it is before any disk has failed.
 fn Search.add(edit self, exposure: Exposure, positions: Map<Disk, Size>) -> Threat {
@@ -115,6 +151,35 @@ fn Search.is_live(self, threat: Threat, failures: Int) -> Bool {
 fn Search.count(edit self, first: Int, take threats: List<Threat>, failures: Int) -> Nat {
   require failures >= 1
 
+  if threats.is_empty() { return Nat.zero() }
+  if failures < min_failures_remembered or threats.size > max_threats_remembered {
+    return @count_by_next_failure(first, threats, failures)
+  }
+
+  state = State { first, failures, threats }
+  if @known.get(state) is some(total) { return total }
+  total = @count_by_next_failure(first, state.threats, failures)
+  @remember(state, total)
+  total
+}
+
+fn Search.remember(edit self, take state: State, total: Nat) {
+  cost = state.threats.size + 10  // The entry itself is about as large as ten threats.
+  if @memory_used + cost > @memory {
+    @known.clear()
+    @memory_used = 0
+  }
+
+  @memory_used += cost
+  @known.put(state, total)
+}
+
+fn Search.count_by_next_failure(
+  edit self,
+  first: Int,
+  take threats: List<Threat>,
+  failures: Int,
+) -> Nat {
   var total = Nat.zero()
   for next_failed in first..=@disk_count - failures {
     if threats.is_empty() { break }

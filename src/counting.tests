@@ -27,6 +27,7 @@ test "the counts are those of trying every set of disks" (seed: u64) {
   limit = rng.below(disk_count + 1)
   expect count_losing(exposures, disk_count, disk_count) == expected
   expect count_losing(exposures, disk_count, limit) == expected[..limit + 1]
+  expect count_losing(exposures, disk_count, disk_count, memory: 30) == expected
 }
 
 test "a combination that destroys several pieces counts once" {
@@ -42,4 +43,18 @@ test "two fragments on one disk are lost together" {
 test "combinations are exact beyond 64 bits" {
   expect texts(combinations(5, 6)) == "1 5 10 10 5 1 0"
   expect "{combinations(100, 50)[50]}" == "100891344545564193334812497256"
+}
+
+test "a wide stripe is counted without listing its combinations" {
+  stripe = Exposure { disks: List.filled_by(30, disk => disk), spare: 15 }
+  counts = count_losing([stripe], 30, 17)
+  expect texts(counts[15..]) == "0 145422675 119759850"
+}
+
+test "mirrored pairs are counted without listing their combinations" {
+  pairs = List.filled_by(24, i => Exposure { disks: [i, i + 24], spare: 1 })
+
+  // 24 failures are safe only if they take one disk from each pair, which 2^24 of them do.
+  safe = Nat.from_u64(1 << 24)
+  expect count_losing(pairs, 48, 24)[24].add(safe) == combinations(48, 24)[24]
 }
