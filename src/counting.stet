@@ -152,6 +152,10 @@ fn Search.count(edit self, first: Int, take threats: List<Threat>, failures: Int
   require failures >= 1
 
   if threats.is_empty() { return Nat.zero() }
+  if failures == 2 and @disk_count - first <= word_bits {
+    return Nat.from_u64(u64(@count_pairs(first, threats)))
+  }
+
   if failures < min_failures_remembered or threats.size > max_threats_remembered {
     return @count_by_next_failure(first, threats, failures)
   }
@@ -195,6 +199,49 @@ fn Search.count_by_next_failure(
   }
 
   total
+}
+
+const word_bits = 64
+
+// Counts the last two failures in one pass, since that's where most of the search's time goes. Bit
+// i stands for the disk at position `first + i`.
+fn Search.count_pairs(self, first: Int, threats: [Threat]) -> Int {
+  require 0 <= @disk_count - first <= word_bits
+
+  // The disks that lose a piece alone, and for each disk, the later ones that lose a piece with it.
+  var fatal: u64 = 0, partners = [u64(0); word_bits]
+  for threat in threats {
+    var at = threat.share
+    while @shares[at].remaining > threat.spare {
+      share = @shares[at]
+      at += 1
+      if share.fragments > threat.spare {
+        fatal |= u64(1) << (share.position - first)
+      } else {
+        partners[share.position - first] |= @holding_more(at, threat.spare - share.fragments, first)
+      }
+    }
+  }
+
+  disks = @disk_count - first
+  var total = 0
+  for bit in 0..disks {
+    is_fatal = ((fatal >> bit) & 1) == 1
+    total += if is_fatal { disks - bit - 1 } else { ((fatal | partners[bit]) >> bit).count_ones() }
+  }
+
+  total
+}
+
+// Returns the bits of a piece's disks, from this share on, that hold more than `spare` fragments.
+fn Search.holding_more(self, from_share: Int, spare: Int, first: Int) -> u64 {
+  var bits: u64 = 0, at = from_share
+  while @shares[at].largest > spare {
+    if @shares[at].fragments > spare { bits |= u64(1) << (@shares[at].position - first) }
+    at += 1
+  }
+
+  bits
 }
 
 // Returns the threats that are live after this disk fails, or none if its failure loses a piece.

@@ -58,3 +58,13 @@ test "mirrored pairs are counted without listing their combinations" {
   safe = Nat.from_u64(1 << 24)
   expect count_losing(pairs, 48, 24)[24].add(safe) == combinations(48, 24)[24]
 }
+
+test "counts are right on either side of 64 disks" {
+  disk_count = each(63, 64, 65, 66, 70)
+  chain = List.filled_by(disk_count - 1, i => Exposure { disks: [i, i + 1], spare: 1 })
+
+  // There are (n - k + 1 choose k) ways to pick k of n in a row with no two side by side.
+  for k, losing in count_losing(chain, disk_count, 3) {
+    expect losing.add(combinations(disk_count - k + 1, k)[k]) == combinations(disk_count, k)[k]
+  }
+}
