@@ -27,3 +27,16 @@ pub fn Placement.total_size(self) -> Nat {
   for piece in @pieces { total = total.add(piece.size) }
   total
 }
+
+// Joins the pieces that are always lost together, because they need as many of the same disks. The
+// joined piece has their total size, and the first one's name.
+pub fn Placement.with_pieces_merged(self) -> Placement {
+  var by_layout = Map<(Int, List<Disk>), Piece>()
+  for piece in @pieces {
+    layout = (piece.needs, piece.disks.sorted())
+    edit merged = by_layout.get_or_insert_by(layout, () => Piece { ..piece, size: Nat.zero() })
+    merged.size = merged.size.add(piece.size)
+  }
+
+  Placement { disk_names: @disk_names, racks: @racks, pieces: by_layout.values() }
+}

@@ -30,12 +30,17 @@ pub data Assessment {
 }
 
 pub fn assess(placement: Placement, limit: Size) -> Assessment {
-  each_rack = parallel.map(placement.racks, rack => scenario(placement, rack.disks, limit))
-  Assessment { no_rack: scenario(placement, [], limit), any_rack: totals(each_rack), each_rack }
+  merged = placement.with_pieces_merged()
+  no_disks = List<Disk>()
+  dead_sets = [no_disks] + placement.racks.map(rack => rack.disks)
+  var each_rack = parallel.map(dead_sets, dead => scenario(placement, merged, dead, limit))
+  no_rack = each_rack.remove(0)
+  Assessment { no_rack, any_rack: totals(each_rack), each_rack }
 }
 
-fn scenario(placement: Placement, dead: [Disk], limit: Size) -> Scenario {
-  rows = rows_with_dead(placement, dead, limit)
+// The merged placement is quicker to count, but a warning has to name the real pieces.
+fn scenario(placement: Placement, merged: Placement, dead: [Disk], limit: Size) -> Scenario {
+  rows = rows_with_dead(merged, dead, limit)
   smallest = witness.smallest_loss(placement, dead)
   warning = if smallest is some(loss) and loss.failed.size <= limit { smallest } else { none }
 
