@@ -1,0 +1,57 @@
+#!/bin/sh
+# Runs the built program, $PROGRAM, on maps of a real size. The rows that are expected of the
+# scattered maps come from a separate program that tried every combination.
+set -eu
+
+# Prints 6 racks of 8 disks, and COUNT pieces that need NEEDS of WIDTH disks picked at random.
+scattered() {
+  awk -v count="$1" -v needs="$2" -v width="$3" 'BEGIN {
+    for (disk = 0; disk < 48; disk++) {
+      if (disk % 8 == 0) printf "\nrack r%d holds", disk / 8
+      printf " d%d", disk
+      deck[disk] = disk
+    }
+    seed = 1
+    for (piece = 0; piece < count; piece++) {
+      printf "\npiece p%d size %d needs %d on", piece, 1 + piece % 7, needs
+      for (i = 0; i < width; i++) {
+        seed = seed * 16807 % 2147483647
+        pick = i + seed % (48 - i)
+        disk = deck[pick]; deck[pick] = deck[i]; deck[i] = disk
+        printf " d%d", disk
+      }
+    }
+  }'
+}
+
+# Prints 10 racks of 6 disks, and 6 groups of 8+2 that each have a disk in every rack.
+raid_groups() {
+  for rack in 0 1 2 3 4 5 6 7 8 9; do
+    echo "rack r$rack holds a$rack b$rack c$rack d$rack e$rack f$rack"
+  done
+  for g in a b c d e f; do
+    echo "piece $g size 1 needs 8 on ${g}0 ${g}1 ${g}2 ${g}3 ${g}4 ${g}5 ${g}6 ${g}7 ${g}8 ${g}9"
+  done
+}
+
+expect_row() {
+  tr -s ' ' < out | grep -qF -- "$1" || { echo "expected '$1' in: $(cat out)"; exit 1; }
+}
+
+scattered 1024 1 3 > copies
+scattered 512 8 12 > fragments
+"$PROGRAM" copies fragments --up-to 6 > out
+expect_row ' 6 12271512 8472631 8472631/12271512 = 69.04...% 20455/4324 = 4.730...'
+expect_row ' 6 12271512 8656350 1442725/2045252 = 70.54...% 456035/92966 = 4.905...'
+expect_row 'Better: fragments, with 0 against 993 for the failure of 3 disks.'
+expect_row 'Trade-off: copies wins a later row, with 8472631 against 8656350'
+
+scattered 200000 1 4 > many
+"$PROGRAM" many > out
+expect_row ' 4 194580 125136 3476/5405 = 64.31...% 399997/97290 = 4.111...'
+
+# 12 failures are safe only if they take two disks from each group, which 45^6 of them do.
+raid_groups > groups
+"$PROGRAM" groups --up-to 60 > out
+expect_row " 12 1399358844975 $((1399358844975 - 45 * 45 * 45 * 45 * 45 * 45)) "
+expect_row ' 30 118264581564861424 118264581564861424 1 = 100%'
