@@ -21,3 +21,18 @@
 5. A tie is declared exactly when all the counts are equal. A placement that's nowhere better never
    wins, and the order of the two files doesn't matter.
 6. A map with a mistake in it is refused, and never reported as safe.
+
+## Other rules
+- There's at most one warning for no dead rack, and one for each rack. It gives a smallest set of
+  disks, and names the first three pieces that the set destroys.
+- A table stops when the disks run out, whatever the limit. A row of "any one rack" leaves out a rack
+  that has too few disks outside it.
+- A decimal is cut off, never rounded, after four significant digits or its first decimal place,
+  whichever is later. It ends in "..." if digits were cut.
+- Lines of a map may come in any order. A name is any word with no control characters, and its case
+  matters. A word that starts with `#` begins a comment.
+- A map is refused if it has no pieces, an empty rack, a rack, disk or piece that's declared twice, a
+  piece on an unknown disk, or a piece that needs none or more than it has.
+- A disk that holds nothing can still fail, and so counts in the combinations. Losing a piece of size
+  0 still counts as a loss.
+- Compared maps may have different pieces. If their total sizes differ, a note says so.
