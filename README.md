@@ -51,10 +51,10 @@ match, 2 for a wrong option or a file that can't be read, and 3 if the output ca
 
 ## Speed
 
-Regular layouts, such as RAID groups, mirrors and rings, take under a second at any limit on 60
-disks. Pieces scattered at random are harder, and each extra failure can cost several times as much.
-On 48 disks, 4,096 pieces of 8+3 take 0.1 s up to 4 failures and 2.5 s up to 6, and a million pieces
-with three copies take 1 s up to 4.
+Regular layouts are quick at any limit: on 60 disks, six RAID groups of 8+2 or a ring of 4+2 stripes
+take under a second. Pieces that overlap a lot are harder, and each extra failure can cost several
+times as much. Scattered at random on 48 disks, 4,096 pieces of 8+3 take 0.1 s up to 4 failures and
+2.5 s up to 6, and a million pieces with three copies take 1 s up to 4.
 
 ## How sure it is
 

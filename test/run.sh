@@ -22,6 +22,11 @@ printf 'rack east holds e1 e2\npiece a size 1 needs 1 on e1 e2\n' > map
 expect_exit 0 "$PROGRAM" map
 expect_text out 'map: 2 disks in 1 rack'
 
+if [ -w /dev/full ]; then
+  expect_exit 3 sh -c '"$PROGRAM" map > /dev/full'
+  expect_text err 'the output is incomplete'
+fi
+
 echo 'rack west' >> map
 expect_exit 1 "$PROGRAM" map
 expect_text err 'map:3: expected'
