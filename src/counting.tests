@@ -30,6 +30,17 @@ test "the counts are those of trying every set of disks" (seed: u64) {
   expect count_losing(exposures, disk_count, disk_count, memory: 30) == expected
 }
 
+test "the counts are right with more pieces than the search remembers" (seed: u64) {
+  set_time_limit(120s)
+  var rng = random.new(seed), deck = List.filled_by(12, disk => Size(disk))
+  exposures = List.filled_by(max_threats_remembered + 44, _ => {
+    rng.shuffle(edit deck)
+    Exposure { disks: deck[..6], spare: 5 }
+  })
+
+  expect count_losing(exposures, 12, 7) == plain_counts(exposures, 12)[..8]
+}
+
 test "a combination that destroys several pieces counts once" {
   pair = Exposure { disks: [0, 1], spare: 1 }
   expect texts(count_losing([pair, pair], 4, 4)) == "0 0 1 2 1"

@@ -77,3 +77,71 @@ pub fn World.tallies(self, dead_racks: [Int?], limit: Int) -> List<Tally> {
 }
 
 pub fn World.every_rack(self) -> List<Int?> { List.filled_by(@rack_count, rack => some(rack)) }
+
+// Small worlds that share their racks, but no disks or pieces. That makes a large world whose
+// tallies follow from those of its groups.
+pub data Site { groups: List<World> }
+
+const site_racks = 4
+
+// No rack loses a piece by itself, or every combination with that rack would lose.
+pub fn random_site(seed: u64, least_disks: Int) -> Site {
+  var rng = random.new(seed), groups = List<World>()
+  while groups.sum(group => group.rack_of.size) < least_disks {
+    rack_of = List.filled_by(site_racks + rng.below(3), disk => if disk < site_racks {
+      disk
+    } else {
+      Int(rng.below(site_racks))
+    })
+
+    var group = World { rack_count: site_racks, rack_of, pieces: [] }
+    for _ in 0..=rng.below(3) {
+      disks = List.filled_by(3 + rng.below(5), _ => Int(rng.below(rack_of.size)))
+      group.pieces.push(Stored { size: rng.below(20), needs: 1 + rng.below(2), disks })
+      if group.every_rack().any(rack => not group.lost_pieces(rack, []).is_empty()) {
+        _ = group.pieces.pop()
+      }
+    }
+
+    groups.push(group)
+  }
+
+  Site { groups }
+}
+
+pub fn Site.as_world(self) -> World {
+  var world = World { rack_count: site_racks, rack_of: [], pieces: [] }
+  for group in @groups {
+    offset = world.rack_of.size
+    world.rack_of.extend(group.rack_of)
+    for piece in group.pieces {
+      world.pieces.push(Stored { ..piece, disks: piece.disks.map(disk => offset + disk) })
+    }
+  }
+
+  world
+}
+
+// A combination is one from each group, and is safe only if they all are.
+pub fn Site.tallies(self, dead_rack: Int?, limit: Int) -> List<Tally> {
+  var so_far: List<Tally> = [Tally { combinations: 1 }]
+  for group in @groups {
+    var joined = List<Tally>()
+    for failed_here, here in group.tallies([dead_rack], limit) {
+      for failed_before, before in so_far.first_items(limit - failed_here + 1) {
+        joined.grow_to(failed_before + failed_here + 1, Tally {})
+        edit tally = joined[failed_before + failed_here]
+        tally.combinations += before.combinations * here.combinations
+        tally.losing += before.combinations * here.combinations - before.safe() * here.safe()
+        tally.amount_lost += before.amount_lost * here.combinations
+          + before.combinations * here.amount_lost
+      }
+    }
+
+    so_far = joined
+  }
+
+  so_far
+}
+
+fn Tally.safe(self) -> Int { @combinations - @losing }

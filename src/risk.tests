@@ -22,3 +22,15 @@ test "every row agrees with the model" (seed: u64) {
   expect assessment.each_rack.map(rack => tallies(rack.rows))
     == world.every_rack().map(rack => world.tallies([rack], limit))
 }
+
+// With 60 to 110 disks, a dead rack leaves some on either side of the 64 that fit in a word.
+test "every row of a large site agrees with the product of its groups" (seed: u64) {
+  set_time_limit(120s)
+  site = model.random_site(seed, 60 + Int(seed % 46))
+  world = site.as_world()
+  limit = 2 + Int(seed % 5)
+  assessment = assess(map_file.parse(world.map_text()), limit)
+  expect tallies(assessment.no_rack.rows) == site.tallies(none, limit)
+  expect assessment.each_rack.map(rack => tallies(rack.rows))
+    == world.every_rack().map(rack => site.tallies(rack, limit))
+}

@@ -24,12 +24,12 @@ scattered() {
   }'
 }
 
-# Prints 10 racks of 6 disks, and 6 groups of 8+2 that each have a disk in every rack.
+# Prints 10 racks, and for each GROUP, a piece of 8+2 that has a disk of its own in every rack.
 raid_groups() {
   for rack in 0 1 2 3 4 5 6 7 8 9; do
-    echo "rack r$rack holds a$rack b$rack c$rack d$rack e$rack f$rack"
+    echo "rack r$rack holds$(printf " %s$rack" "$@")"
   done
-  for g in a b c d e f; do
+  for g in "$@"; do
     echo "piece $g size 1 needs 8 on ${g}0 ${g}1 ${g}2 ${g}3 ${g}4 ${g}5 ${g}6 ${g}7 ${g}8 ${g}9"
   done
 }
@@ -51,7 +51,17 @@ scattered 200000 1 4 > many
 expect_row ' 4 194580 125136 3476/5405 = 64.31...% 399997/97290 = 4.111...'
 
 # 12 failures are safe only if they take two disks from each group, which 45^6 of them do.
-raid_groups > groups
+raid_groups a b c d e f > groups
 "$PROGRAM" groups --up-to 60 > out
 expect_row " 12 1399358844975 $((1399358844975 - 45 * 45 * 45 * 45 * 45 * 45)) "
 expect_row ' 30 118264581564861424 118264581564861424 1 = 100%'
+
+# On 100 disks, a dead rack leaves each of ten groups nine disks and one spare. 10 more failures are
+# then safe only if they take one disk from each group. There are 90 choose 10 with each rack.
+raid_groups a b c d e f g h i j > wide
+"$PROGRAM" wide --up-to 10 --each-rack > out
+combinations=5720645481903
+losing=$((combinations - 9 * 9 * 9 * 9 * 9 * 9 * 9 * 9 * 9 * 9))
+expect_row " 10 $combinations $losing "
+expect_row " 10 $((10 * combinations)) $((10 * losing)) "
+expect_row 'Warning: losing rack r9 and 2 disks (a0 a1) destroys 1 piece (a)'
