@@ -52,6 +52,11 @@ pub fn parse(text: Str) -> Placement {
 
 // Returns the words before any comment.
 fn split_line(number: Int, source: Str) -> Line {
+  // An editor may show a lone CR as a line break, and what follows would join a rack or a comment.
+  if source.trim().has('\r') {
+    fail Mistake { line: number, message: "the line has a CR with no LF after it" }
+  }
+
   var words = List<Str>()
   for word in source.words() {
     if word.starts_with("#") { break }

@@ -20,29 +20,33 @@ fn complaint(lines: Str) -> Text {
   "accepted"
 }
 
+const bad_break = "3: the line has a CR with no LF after it"
 const bad_piece = "3: expected 'piece NAME size NUMBER needs NUMBER on DISK...'"
 const bad_size = "3: the size must be a whole number, with no sign or unit"
 const bad_needs = "3: 'needs' must be from 1 to 2, the number of copies or fragments listed"
 
 test complaint {
-  ""                                => "the map has no pieces"
-  "peice a size 1 needs 1 on e1"    => "3: expected a line that starts with 'rack' or 'piece'"
-  "rack north holds"                => "3: expected 'rack NAME holds DISK...'"
-  "rack north n1 n2"                => "3: expected 'rack NAME holds DISK...'"
-  "rack east holds e3"              => "3: rack east is declared twice"
-  "rack north holds e1"             => "3: disk e1 is declared twice"
-  "rack north holds n1 n1"          => "3: disk n1 is declared twice"
-  "rack north holds n\u{1b}[2J"     => "3: the line has a control character"
-  "piece a size 1 needs 1 on"       => bad_piece
-  "piece a size 1 on e1 e2 w1"      => bad_piece
-  "piece a size -1 needs 1 on e1"   => bad_size
-  "piece a size 5GB needs 1 on e1"  => bad_size
-  "piece a size 1 needs 0 on e1 e2" => bad_needs
-  "piece a size 1 needs 3 on e1 e2" => bad_needs
+  ""                                    => "the map has no pieces"
+  "peice a size 1 needs 1 on e1"        => "3: expected a line that starts with 'rack' or 'piece'"
+  "rack north holds"                    => "3: expected 'rack NAME holds DISK...'"
+  "rack north n1 n2"                    => "3: expected 'rack NAME holds DISK...'"
+  "rack east holds e3"                  => "3: rack east is declared twice"
+  "rack north holds e1"                 => "3: disk e1 is declared twice"
+  "rack north holds n1 n1"              => "3: disk n1 is declared twice"
+  "rack north holds n\u{1b}[2J"         => "3: the line has a control character"
+  "# old\rpiece a size 1 needs 1 on e1" => bad_break
+  "rack n holds n1\rrack s holds s1"    => bad_break
+  "piece a size 1 needs 1 on e1\r"      => "accepted"
+  "piece a size 1 needs 1 on"           => bad_piece
+  "piece a size 1 on e1 e2 w1"          => bad_piece
+  "piece a size -1 needs 1 on e1"       => bad_size
+  "piece a size 5GB needs 1 on e1"      => bad_size
+  "piece a size 1 needs 0 on e1 e2"     => bad_needs
+  "piece a size 1 needs 3 on e1 e2"     => bad_needs
   "piece a size 1 needs 99999999999999999999 on e1 e2" => bad_needs
-  "piece a size 1 needs 1 on e1 e9" => "3: no rack holds disk e9"
+  "piece a size 1 needs 1 on e1 e9"     => "3: no rack holds disk e9"
   "piece a size 1 needs 1 on e1\npiece a size 1 needs 1 on e2" => "4: piece a is declared twice"
-  "piece a size 0 needs 2 on e1 e2" => "accepted"
+  "piece a size 0 needs 2 on e1 e2"     => "accepted"
 }
 
 test "a damaged map is refused, or still has each disk in one rack" (position: u8, byte: u8?) {
