@@ -7,6 +7,7 @@
 // layout, such as RAID groups or a ring, quick at any limit.
 import big { Nat }
 import ./choices { binomial }
+import ./holdings { Holdings, Threat, word_bits }
 import ./placement { Disk }
 
 // All that counting needs to know of a piece. It's lost when more than `spare` of the entries of
@@ -42,15 +43,17 @@ pub fn count_losing(
   memory: Size = default_memory,
 ) -> List<Nat> {
   positions = search_positions(exposures)
-  var search = Search { disk_count, choose: pascal_triangle(disk_count, limit), memory }
-  var threats = List<Threat>()
-  for exposure in exposures { threats.push(search.add(exposure, positions)) }
+  var holdings = Holdings(disk_count), threats = List<Threat>()
+  for exposure in exposures {
+    placed = exposure.disks.map(disk => positions.get(disk) else panic("every disk has a position"))
+    threats.push(Threat { share: holdings.add(placed), spare: exposure.spare })
+  }
 
+  var search = Search { holdings, choose: pascal_triangle(disk_count, limit), memory }
   var counts: List<Nat> = [Nat.zero()]
   for failures in 1..=limit {
-    counts.push(
-      search.count(0, threats.filter(threat => search.is_live(threat, failures)), failures)
-    )
+    live = threats.filter(threat => search.holdings.is_live(threat, failures))
+    counts.push(search.count(0, live, failures))
   }
 
   counts
@@ -106,19 +109,6 @@ fn nearest_to_placed(exposures: [Exposure], positions: Map<Disk, Size>) -> Size?
   nearest
 }
 
-// What one disk holds of one piece. A piece's shares are stored together, in the search's order,
-// and end with one that holds nothing.
-type Share {
-  position: Size,
-  fragments: Size,
-  remaining: Size,  // the fragments in this share and the piece's later ones
-  largest: Size,    // the most fragments in any one of those shares
-}
-
-// A piece partway through the search: its next undecided share, and how many more fragments it can
-// lose and survive.
-type Threat { share: Size, spare: Int }
-
 // All that a count depends on.
 type State { first: Int, failures: Int, threats: List<Threat> }
 
@@ -130,36 +120,11 @@ const max_threats_remembered = 256
 const default_memory = 2_000_000
 
 type Search {
-  disk_count: Size,
+  holdings: Holdings,
   choose: List<List<Nat>>,
-  shares: List<Share> = [],
   known: Map<State, Nat> = Map(),
   memory: Size,  // how much `known` may hold, in units the size of a threat
   memory_used: Int = 0,
-}
-
-// Stores a piece's shares, and returns the piece as it is before any disk has failed.
-fn Search.add(edit self, exposure: Exposure, positions: Map<Disk, Size>) -> Threat {
-  first = @shares.size
-  placed =
-    exposure.disks.map(disk => positions.get(disk) else panic("every disk has a position")).sorted()
-  for run in placed.chunks_by(position => position) {
-    @shares.push(Share { position: run[0], fragments: run.size, remaining: 0, largest: 0 })
-  }
-
-  @shares.push(Share { position: @disk_count, fragments: 0, remaining: 0, largest: 0 })
-  for at in reverse first..@shares.size - 1 {
-    @shares[at].remaining = @shares[at].fragments + @shares[at + 1].remaining
-    @shares[at].largest = max(@shares[at].fragments, @shares[at + 1].largest)
-  }
-
-  Threat { share: first, spare: exposure.spare }
-}
-
-// Returns false only if this many more failures can't lose the piece.
-fn Search.is_live(self, threat: Threat, failures: Int) -> Bool {
-  share = @shares[threat.share]
-  threat.spare < min(share.remaining, failures * share.largest)
 }
 
 // Counts the ways to fail exactly `failures` of the disks from position `first` on, so that one of
@@ -168,8 +133,8 @@ fn Search.count(edit self, first: Int, take threats: List<Threat>, failures: Int
   require failures >= 1
 
   if threats.is_empty() { return Nat.zero() }
-  if failures == 2 and @disk_count - first <= word_bits {
-    return Nat.from_u64(u64(@count_pairs(first, threats)))
+  if failures == 2 and @holdings.disk_count - first <= word_bits {
+    return Nat.from_u64(u64(@holdings.count_pairs(first, threats)))
   }
 
   if failures < min_failures_remembered or threats.size > max_threats_remembered {
@@ -201,93 +166,18 @@ fn Search.count_by_next_failure(
   failures: Int,
 ) -> Nat {
   var total = Nat.zero()
-  for next_failed in first..=@disk_count - failures {
+  for next_failed in first..=@holdings.disk_count - failures {
     if threats.is_empty() { break }
-    if @after_failure(threats, next_failed, failures - 1) is some(rest) {
+    if @holdings.after_failure(threats, next_failed, failures - 1) is some(rest) {
       if failures > 1 {
         total = total.add(@count(next_failed + 1, rest, failures - 1))
       }
     } else {
-      total = total.add(@choose[@disk_count - next_failed - 1][failures - 1])
+      total = total.add(@choose[@holdings.disk_count - next_failed - 1][failures - 1])
     }
 
-    @survive(edit threats, next_failed, failures)
+    @holdings.survive(edit threats, next_failed, failures)
   }
 
   total
-}
-
-const word_bits = 64
-
-// Counts the last two failures in one pass, since that's where most of the search's time goes. Bit
-// i stands for the disk at position `first + i`.
-fn Search.count_pairs(self, first: Int, threats: [Threat]) -> Int {
-  require 0 <= @disk_count - first <= word_bits
-
-  // The disks that lose a piece alone, and for each disk, the later ones that lose a piece with it.
-  var fatal: u64 = 0, partners = [u64(0); word_bits]
-  for threat in threats {
-    var at = threat.share
-    while @shares[at].remaining > threat.spare {
-      share = @shares[at]
-      at += 1
-      if share.fragments > threat.spare {
-        fatal |= u64(1) << (share.position - first)
-      } else {
-        partners[share.position - first] |= @holding_more(at, threat.spare - share.fragments, first)
-      }
-    }
-  }
-
-  disks = @disk_count - first
-  var total = 0
-  for bit in 0..disks {
-    is_fatal = ((fatal >> bit) & 1) == 1
-    total += if is_fatal { disks - bit - 1 } else { ((fatal | partners[bit]) >> bit).count_ones() }
-  }
-
-  total
-}
-
-// Returns the bits of a piece's disks, from this share on, that hold more than `spare` fragments.
-fn Search.holding_more(self, from_share: Int, spare: Int, first: Int) -> u64 {
-  var bits: u64 = 0, at = from_share
-  while @shares[at].largest > spare {
-    if @shares[at].fragments > spare { bits |= u64(1) << (@shares[at].position - first) }
-    at += 1
-  }
-
-  bits
-}
-
-// Returns the threats that are live after this disk fails, or none if its failure loses a piece.
-fn Search.after_failure(
-  self,
-  threats: [Threat],
-  position: Int,
-  failures_left: Int,
-) -> List<Threat>? {
-  var rest = List<Threat>()
-  for threat in threats {
-    share = @shares[threat.share]
-    next = if share.position == position {
-      Threat { share: threat.share + 1, spare: threat.spare - share.fragments }
-    } else {
-      threat
-    }
-
-    if next.spare < 0 { return none }
-    if @is_live(next, failures_left) { rest.push(next) }
-  }
-
-  rest
-}
-
-// Moves the threats past a disk that doesn't fail, and drops those that are then safe.
-fn Search.survive(self, edit threats: List<Threat>, position: Int, failures: Int) {
-  for edit threat in threats {
-    if @shares[threat.share].position == position { threat.share += 1 }
-  }
-
-  threats.retain(threat => @is_live(threat, failures))
 }
