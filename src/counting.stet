@@ -45,6 +45,8 @@ pub fn count_losing(
   positions = search_positions(exposures)
   var holdings = Holdings(disk_count), threats = List<Threat>()
   for exposure in exposures {
+    invariant holdings.are_undecided(threats, 0)
+
     placed = exposure.disks.map(disk => positions.get(disk) else panic("every disk has a position"))
     threats.push(Threat { share: holdings.add(placed), spare: exposure.spare })
   }
@@ -131,6 +133,7 @@ type Search {
 // the threats is lost.
 fn Search.count(edit self, first: Int, take threats: List<Threat>, failures: Int) -> Nat {
   require failures >= 1
+  proved require first >= 0 and @holdings.are_undecided(threats, first)
 
   if threats.is_empty() { return Nat.zero() }
   if failures == 2 and @holdings.disk_count - first <= word_bits {
@@ -165,8 +168,12 @@ fn Search.count_by_next_failure(
   take threats: List<Threat>,
   failures: Int,
 ) -> Nat {
+  proved require first >= 0 and failures >= 1 and @holdings.are_undecided(threats, first)
+
   var total = Nat.zero()
-  for next_failed in first..=@holdings.disk_count - failures {
+  for next_failed in first..@holdings.disk_count - failures + 1 {
+    invariant @holdings.are_undecided(threats, next_failed)
+
     if threats.is_empty() { break }
     if @holdings.after_failure(threats, next_failed, failures - 1) is some(rest) {
       if failures > 1 {

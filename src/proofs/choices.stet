@@ -47,3 +47,10 @@ pub proof fn number_of_choices(items: [Int], k: Int) {
     number_of_choices(items[1..], k)
   }
 }
+
+pub proof fn range_has_no_repeats(from: Int, to: Int) {
+  decreases to - from
+  claim has_no_repeats(range_list(from, to))
+
+  if from < to { range_has_no_repeats(from, to - 1) }
+}
