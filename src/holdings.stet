@@ -3,7 +3,7 @@
 import ./choices { choices, has_no_repeats }
 import ./tally { tally }
 
-part proofs/holdings
+part pairs, proofs/holdings, proofs/pairs
 
 // What one disk holds of one piece. A piece's shares are stored together, in the search's order,
 // and end with one that holds nothing.
@@ -205,59 +205,4 @@ pub fn Holdings.survive(self, edit threats: List<Threat>, position: Int, failure
   proof losing_past_a_disk(self, old threats, moved, position, failures)
   threats.retain(threat => @is_live(threat, failures))
   proof only_live_threats_count(self, moved, threats, position + 1, failures)
-}
-
-pub const word_bits = 64
-
-// The pairs of disks that lose something, with a bit for each disk.
-type Pairs {
-  fatal: u64 = 0,  // the disks that lose a piece alone
-  // for each, the later ones that lose a piece with it
-  partners: [u64; word_bits] = [0; word_bits],
-}
-
-// Counts the last two failures in one pass, since that's where most of the search's time goes. Bit
-// i stands for the disk at position `first + i`.
-pub fn Holdings.count_pairs(self, first: Int, threats: [Threat]) -> Int {
-  require 0 <= @disk_count - first <= word_bits
-
-  var pairs = Pairs {}
-  for threat in threats { @mark_pairs(edit pairs, threat, first) }
-
-  disks = @disk_count - first
-  var total = 0
-  for bit in 0..disks { total += pairs.count_from(bit, disks) }
-  total
-}
-
-// Adds the pairs that lose this piece.
-inline fn Holdings.mark_pairs(self, edit pairs: Pairs, threat: Threat, first: Int) {
-  var at = threat.share
-  while @shares[at].remaining > threat.spare {
-    share = @shares[at]
-    bit = share.position - first
-    at += 1
-    if share.fragments > threat.spare {
-      pairs.fatal |= u64(1) << bit
-    } else {
-      pairs.partners[bit] |= @holding_more(at, threat.spare - share.fragments, first)
-    }
-  }
-}
-
-// Counts the pairs whose earlier disk is this one.
-fn Pairs.count_from(self, bit: Int, disks: Int) -> Int {
-  is_fatal = ((@fatal >> bit) & 1) == 1
-  if is_fatal { disks - bit - 1 } else { ((@fatal | @partners[bit]) >> bit).count_ones() }
-}
-
-// Returns the bits of a piece's disks, from this share on, that hold more than `spare` fragments.
-fn Holdings.holding_more(self, from_share: Int, spare: Int, first: Int) -> u64 {
-  var bits: u64 = 0, at = from_share
-  while @shares[at].largest > spare {
-    if @shares[at].fragments > spare { bits |= u64(1) << (@shares[at].position - first) }
-    at += 1
-  }
-
-  bits
 }

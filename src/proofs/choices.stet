@@ -12,6 +12,16 @@ pub proof fn choices_at_the_ends(items: [Int], k: Int) {
   }
 }
 
+pub proof fn choices_of_one(items: [Int]) {
+  decreases items.size
+  claim choices(items, 1) == items.map(item => [item])
+
+  if not items.is_empty() {
+    choices_at_the_ends(items[1..], 0)
+    choices_of_one(items[1..])
+  }
+}
+
 pub proof fn count_by_first(items: [Int], k: Int, passes: fn([Int]) -> Bool) {
   require not items.is_empty()
   claim choices(items, k).count(choice => passes(choice))

@@ -171,3 +171,16 @@ proof fn held_is_kept(earlier: Holdings, shares: [Share], at: Int, position: Int
 
   if shares[at].fragments > 0 { held_is_kept(earlier, shares, at + 1, position) }
 }
+
+// A combination either has the first disk, or hasn't.
+pub proof fn losing_by_first(holdings: Holdings, first: Int, threats: [Threat], failures: Int) {
+  require first < holdings.disk_count
+  claim holdings.losing(first, threats, failures)
+    == holdings.endings(first + 1, failures - 1)
+        .count(rest => holdings.loses(threats, [first] + rest))
+      + holdings.losing(first + 1, threats, failures)
+
+  disks = range_list(first, holdings.disk_count)
+  prove disks[1..] == range_list(first + 1, holdings.disk_count)
+  choices.count_by_first(disks, failures, failed => holdings.loses(threats, failed))
+}
