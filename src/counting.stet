@@ -43,15 +43,15 @@ pub fn count_losing(
   memory: Size = default_memory,
 ) -> List<Nat> {
   positions = search_positions(exposures)
-  var holdings = Holdings(disk_count), threats = List<Threat>()
+  var stored = Holdings(disk_count), threats = List<Threat>()
   for exposure in exposures {
-    invariant holdings.are_undecided(threats, 0)
+    invariant stored.are_undecided(threats, 0)
 
     placed = exposure.disks.map(disk => positions.get(disk) else panic("every disk has a position"))
-    threats.push(Threat { share: holdings.add(placed), spare: exposure.spare })
+    threats.push(Threat { share: stored.add(placed), spare: exposure.spare })
   }
 
-  var search = Search { holdings, choose: pascal_triangle(disk_count, limit), memory }
+  var search = Search { holdings: stored, choose: pascal_triangle(disk_count, limit), memory }
   var counts: List<Nat> = [Nat.zero()]
   for failures in 1..=limit {
     live = threats.filter(threat => search.holdings.is_live(threat, failures))
@@ -128,12 +128,18 @@ type Search {
   memory: Size,  // how much `known` may hold, in units the size of a threat
   memory_used: Int = 0,
 }
+  claim is_pascals(@choose)
+  // A remembered count is never wrong.
+  claim every state, total in @known {
+    total.value() == @holdings.losing(state.first, state.threats, state.failures)
+  }
 
 // Counts the ways to fail exactly `failures` of the disks from position `first` on, so that one of
 // the threats is lost.
 fn Search.count(edit self, first: Int, take threats: List<Threat>, failures: Int) -> Nat {
   require failures >= 1
   proved require first >= 0 and @holdings.are_undecided(threats, first)
+  claim result.value() == @holdings.losing(first, threats, failures)
 
   if threats.is_empty() { return Nat.zero() }
   if failures == 2 and @holdings.disk_count - first <= word_bits {
@@ -152,6 +158,8 @@ fn Search.count(edit self, first: Int, take threats: List<Threat>, failures: Int
 }
 
 fn Search.remember(edit self, take state: State, total: Nat) {
+  proved require total.value() == @holdings.losing(state.first, state.threats, state.failures)
+
   cost = state.threats.size + 10  // The entry itself is about as large as ten threats.
   if @memory_used + cost > @memory {
     @known.clear()
@@ -169,22 +177,37 @@ fn Search.count_by_next_failure(
   failures: Int,
 ) -> Nat {
   proved require first >= 0 and failures >= 1 and @holdings.are_undecided(threats, first)
+  claim result.value() == @holdings.losing(first, threats, failures)
 
+  spec whole = @holdings.losing(first, threats, failures)
   var total = Nat.zero()
   for next_failed in first..@holdings.disk_count - failures + 1 {
     invariant @holdings.are_undecided(threats, next_failed)
+    invariant total.value() + @holdings.losing(next_failed, threats, failures) == whole
 
     if threats.is_empty() { break }
+    proof holdings.losing_by_first(@holdings, next_failed, threats, failures)
     if @holdings.after_failure(threats, next_failed, failures - 1) is some(rest) {
+      proof holdings.nothing_to_count(@holdings, next_failed + 1, rest, failures - 1)
       if failures > 1 {
         total = total.add(@count(next_failed + 1, rest, failures - 1))
       }
     } else {
+      proof choices.number_of_choices(
+        range_list(next_failed + 1, @holdings.disk_count),
+        failures - 1,
+      )
       total = total.add(@choose[@holdings.disk_count - next_failed - 1][failures - 1])
     }
 
     @holdings.survive(edit threats, next_failed, failures)
   }
 
+  proof holdings.nothing_to_count(
+    @holdings,
+    max(first, @holdings.disk_count - failures + 1),
+    threats,
+    failures,
+  )
   total
 }

@@ -184,3 +184,16 @@ pub proof fn losing_by_first(holdings: Holdings, first: Int, threats: [Threat], 
   prove disks[1..] == range_list(first + 1, holdings.disk_count)
   choices.count_by_first(disks, failures, failed => holdings.loses(threats, failed))
 }
+
+// Nothing is lost if no more disks fail, and there's no way to fail more disks than are left.
+pub proof fn nothing_to_count(holdings: Holdings, first: Int, threats: [Threat], failures: Int) {
+  claim if failures == 0 and holdings.are_undecided(threats, first) {
+    holdings.losing(first, threats, failures) == 0
+  }
+
+  claim if failures > max(holdings.disk_count - first, 0) {
+    holdings.losing(first, threats, failures) == 0
+  }
+
+  choices.choices_at_the_ends(range_list(first, holdings.disk_count), failures)
+}
