@@ -6,13 +6,30 @@
 // failures have the same future, so those counts are remembered. That's what makes a regular
 // layout, such as RAID groups or a ring, quick at any limit.
 import big { Nat }
-import ./choices { binomial }
+import ./choices { binomial, choices, has_no_repeats, occurrences }
 import ./holdings { Holdings, Threat, word_bits }
 import ./placement { Disk }
+
+part proofs/counting
 
 // All that counting needs to know of a piece. It's lost when more than `spare` of the entries of
 // `disks` have failed.
 pub data Exposure { disks: List<Disk>, spare: Size }
+
+pub spec fn Exposure.is_lost(self, failed: [Int]) -> Bool {
+  @disks.count(disk => failed.has(disk)) > @spare
+}
+
+// How many combinations of k of the disks lose at least one of the pieces.
+pub spec fn losing(exposures: [Exposure], disks: [Int], k: Int) -> Int {
+  choices(disks, k).count(failed => exposures.any(exposure => exposure.is_lost(failed)))
+}
+
+pub spec fn are_on(exposures: [Exposure], disks: [Int]) -> Bool {
+  every exposure in exposures {
+    every disk in exposure.disks { disks.has(disk) }
+  }
+}
 
 // Renumbers the disks in a standard way. Taken alone, pieces of the same shape have the same
 // counts.
@@ -35,26 +52,49 @@ pub fn combinations(disk_count: Size, limit: Size) -> List<Nat> {
 }
 
 // Returns how many combinations of k disks lose something, for each k from 0 to `limit`.
-// `disk_count` is the number of disks that can fail, including those that no exposure names.
+// `disks` are all those that can fail, including those that no exposure names.
 pub fn count_losing(
   exposures: [Exposure],
-  disk_count: Size,
+  disks: [Disk],
   limit: Size,
   memory: Size = default_memory,
 ) -> List<Nat> {
-  positions = search_positions(exposures)
-  var stored = Holdings(disk_count), threats = List<Threat>()
-  for exposure in exposures {
+  proved require has_no_repeats(disks) and are_on(exposures, disks)
+  claim result.size == limit + 1
+  claim every k, count in result { count.value() == losing(exposures, disks, k) }
+
+  positions = search_positions(exposures, disks)
+  spec order = positions.keys()
+  var stored = Holdings(disks.size), threats = List<Threat>()
+  for at, exposure in exposures {
     invariant stored.are_undecided(threats, 0)
+    invariant stand_for(stored, threats, exposures[..at], order)
 
     placed = exposure.disks.map(disk => positions.get(disk) else panic("every disk has a position"))
+    prove every position in 0..order.size {
+      placed.count_of(position) == exposure.disks.count_of(order[position])
+    } by {
+      prove every i, disk in exposure.disks { (placed[i] == position) == (disk == order[position]) }
+      same_places(placed, position, exposure.disks, order[position])
+    }
+
     threats.push(Threat { share: stored.add(placed), spare: exposure.spare })
   }
 
-  var search = Search { holdings: stored, choose: pascal_triangle(disk_count, limit), memory }
+  prove every k in 0..limit + 1 { stored.losing(0, threats, k) == losing(exposures, disks, k) } by {
+    positions_stand_for_disks(stored, threats, exposures, order, k)
+    losing_in_any_order(exposures, order, disks, k)
+  }
+
+  proof holdings.nothing_to_count(stored, 0, threats, 0)
+  var search = Search { holdings: stored, choose: pascal_triangle(disks.size, limit), memory }
   var counts: List<Nat> = [Nat.zero()]
-  for failures in 1..=limit {
+  for failures in 1..limit + 1 {
+    invariant counts.size == failures
+    invariant every k, count in counts { count.value() == losing(exposures, disks, k) }
+
     live = threats.filter(threat => search.holdings.is_live(threat, failures))
+    proof holdings.only_live_threats_count(search.holdings, threats, live, 0, failures)
     counts.push(search.count(0, live, failures))
   }
 
@@ -87,17 +127,40 @@ fn pascal_triangle(last_row: Size, limit: Size) -> List<List<Nat>> {
   rows
 }
 
-// Gives each disk that's named its position in the search. The other disks come after these. Any
-// order gives the same counts, but finishing one piece before starting another leaves fewer states.
-fn search_positions(exposures: [Exposure]) -> Map<Disk, Size> {
+// Gives each disk its position in the search, with those that no exposure names last. Any order
+// gives the same counts, but finishing one piece before starting another leaves fewer states.
+fn search_positions(exposures: [Exposure], disks: [Disk]) -> Map<Disk, Size> {
+  proved require has_no_repeats(disks) and are_on(exposures, disks)
+  claim is_numbered(result) and is_permutation(result.keys(), disks)
+
   var positions = Map<Disk, Size>()
   while nearest_to_placed(exposures, positions) is some(index) {
-    for disk in exposures[index].disks {
-      if not positions.has(disk) { positions.put(disk, positions.size) }
-    }
+    invariant is_numbered(positions) and every disk, _ in positions { disks.has(disk) }
+
+    place(edit positions, exposures[index].disks)
   }
 
+  place(edit positions, disks)
+  proof choices.distinct_items(positions.keys())
+  proof choices.same_members(positions.keys(), disks)
   positions
+}
+
+spec fn is_numbered(positions: Map<Disk, Size>) -> Bool {
+  every at, entry in positions.entry_list() { entry.value == at }
+}
+
+// Gives the next positions to those of the disks that have none.
+fn place(edit positions: Map<Disk, Size>, disks: [Disk]) {
+  proved require is_numbered(positions)
+  claim is_numbered(positions)
+  claim every disk: Disk {
+    positions.has(disk) == ((old positions).has(disk) or disks.has(disk))
+  }
+
+  for disk in disks {
+    if not positions.has(disk) { positions.put(disk, positions.size) }
+  }
 }
 
 // Of the pieces that have a disk with no position, finds the one that has the fewest.

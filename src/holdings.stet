@@ -91,7 +91,7 @@ pub fn Holdings.new(disk_count: Size) -> Holdings { Holdings { disk_count, share
 
 // Stores a piece that has a fragment at each of these positions, and returns its first share.
 pub fn Holdings.add(edit self, positions: [Size]) -> Size {
-  require every position in positions { position < @disk_count }
+  proved require every position in positions { position < @disk_count }
   claim @has_piece(result, positions)
   claim @keeps_pieces_of(old self)
 

@@ -4,6 +4,13 @@ import big { Nat }
 // A position in a placement's `disk_names`.
 pub type Disk = Size
 
+// Returns the first `count` disks.
+pub fn numbered(count: Size) -> List<Disk> {
+  claim result == range_list(0, count)
+
+  List.filled_by(count, disk => disk)
+}
+
 pub data Rack { name: Text, disks: List<Disk> }
 
 // `disks` has an entry for each copy or fragment, so a disk that holds two of them appears twice.

@@ -3,7 +3,7 @@ import big { Nat }
 import parallel
 import ./counting { Exposure }
 import ./fraction { Fraction }
-import ./placement { Disk, Piece, Placement }
+import ./placement { Disk, Piece, Placement, numbered }
 import ./witness { Loss }
 
 // The combinations of one number of failed disks. In a list of rows, that number is the index.
@@ -53,7 +53,8 @@ fn scenario(placement: Placement, merged: Placement, dead: [Disk], limit: Size) 
 }
 
 fn rows_with_dead(placement: Placement, dead: [Disk], limit: Size) -> List<Row> {
-  disk_count = placement.disk_names.size - dead.size
+  disks = numbered(placement.disk_names.size).filter(disk => not dead.has(disk))
+  disk_count = disks.size
   most_failures = min(limit, disk_count)
   var exposures = List<Exposure>(), size_by_shape = Map<Exposure, Nat>()
   var is_already_lost = false, size_already_lost = Nat.zero()
@@ -72,7 +73,7 @@ fn rows_with_dead(placement: Placement, dead: [Disk], limit: Size) -> List<Row> 
   losing = if is_already_lost {
     copy combinations
   } else {
-    counting.count_losing(exposures, disk_count, most_failures)
+    counting.count_losing(exposures, disks, most_failures)
   }
 
   amounts = amounts_lost(size_by_shape, disk_count, most_failures)
@@ -88,7 +89,7 @@ fn rows_with_dead(placement: Placement, dead: [Disk], limit: Size) -> List<Row> 
 fn amounts_lost(size_by_shape: Map<Exposure, Nat>, disk_count: Size, limit: Size) -> List<Nat> {
   var amounts = List.filled(limit + 1, Nat.zero())
   for shape, size in size_by_shape {
-    for failures, count in counting.count_losing([shape], disk_count, limit) {
+    for failures, count in counting.count_losing([shape], numbered(disk_count), limit) {
       amounts[failures] = amounts[failures].add(size.mul(count))
     }
   }
