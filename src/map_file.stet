@@ -3,7 +3,7 @@
 //     rack east holds e1 e2
 //     piece photos size 500 needs 1 on e1 e2  # a comment
 import big { Nat }
-import ./placement { Disk, Piece, Placement, Rack }
+import ./placement { Disk, Piece, Placement, Rack, are_on_real_disks, has_each_disk_once }
 
 // `line` counts from 1, and is none for a mistake in the map as a whole.
 pub data Mistake { line: Int?, message: Text }
@@ -17,6 +17,17 @@ type Reader {
   pieces: Map<Text, Piece> = Map(),
 }
 
+// This holds after each line that's accepted.
+spec fn Reader.is_sound(self) -> Bool {
+  is_numbered(@disks)
+    and has_each_disk_once(@racks.entry_list().map(entry => entry.value), @disks.size)
+    and are_on_real_disks(@pieces.entry_list().map(entry => entry.value), @disks.size)
+}
+
+spec fn is_numbered(disks: Map<Text, Disk>) -> Bool {
+  every at, entry in disks.entry_list() { entry.value == at }
+}
+
 const byte_order_mark = "\u{feff}"
 
 pub fn parse(text: Str) -> Placement {
@@ -25,6 +36,8 @@ pub fn parse(text: Str) -> Placement {
 
   // Racks are read first, so that a piece may come before its disks.
   for index, source in lines {
+    invariant reader.is_sound()
+
     line = split_line(index + 1, source)
     match line.words {
       ["rack", ..] => reader.add_rack(line)
@@ -34,6 +47,8 @@ pub fn parse(text: Str) -> Placement {
   }
 
   for index, source in lines {
+    invariant reader.is_sound()
+
     line = split_line(index + 1, source)
     if line.words is ["piece", ..] { reader.add_piece(line) }
   }
@@ -43,11 +58,7 @@ pub fn parse(text: Str) -> Placement {
     fail Mistake { line: none, message: "the map has no pieces" }
   }
 
-  Placement {
-    disk_names: reader.disks.keys(),
-    racks: reader.racks.values(),
-    pieces: reader.pieces.values(),
-  }
+  Placement(reader.disks.keys(), reader.racks.values(), reader.pieces.values())
 }
 
 // Returns the words before any comment.
@@ -73,12 +84,18 @@ fn split_line(number: Int, source: Str) -> Line {
 fn Line.mistake(self, message: Str) -> Mistake { Mistake { line: @number, message } }
 
 fn Reader.add_rack(edit self, line: Line) {
+  proved require @is_sound()
+  claim if succeeds { @is_sound() }
+
   ["rack", name, "holds", _, ..] =
     line.words else fail line.mistake("expected 'rack NAME holds DISK...'")
   if @racks.has(name) { fail line.mistake("rack {name} is declared twice") }
 
   var disks = List<Disk>()
   for disk_name in line.words[3..] {
+    invariant is_numbered(@disks) and @disks.size == old @disks.size + disks.size
+    invariant disks == range_list(old @disks.size, @disks.size)
+
     if @disks.has(disk_name) { fail line.mistake("disk {disk_name} is declared twice") }
     disk = @disks.size
     @disks[disk_name] = disk
@@ -89,6 +106,9 @@ fn Reader.add_rack(edit self, line: Line) {
 }
 
 fn Reader.add_piece(edit self, line: Line) {
+  proved require @is_sound()
+  claim if succeeds { @is_sound() }
+
   ["piece", name, "size", size_word, "needs", needs_word, "on", _, ..] =
     line.words else fail line.mistake("expected 'piece NAME size NUMBER needs NUMBER on DISK...'")
   if @pieces.has(name) { fail line.mistake("piece {name} is declared twice") }

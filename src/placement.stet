@@ -26,8 +26,37 @@ pub fn Piece.is_lost(self, dead: [Disk], failed: [Disk]) -> Bool {
   @disks.count(disk => dead.has(disk) or failed.has(disk)) > @disks.size - @needs
 }
 
-// Each disk is in exactly one rack.
-pub data Placement { disk_names: List<Text>, racks: List<Rack>, pieces: List<Piece> }
+pub type Placement {
+  pub readonly disk_names: List<Text>,
+  pub readonly racks: List<Rack>,
+  pub readonly pieces: List<Piece>,
+}
+  claim @disk_names.all_distinct(name => name)
+  claim has_each_disk_once(@racks, @disk_names.size)
+  claim are_on_real_disks(@pieces, @disk_names.size)
+
+// Each disk is in exactly one rack, and the racks have no others.
+pub spec fn has_each_disk_once(racks: [Rack], disk_count: Int) -> Bool {
+  racks.flat_map(rack => rack.disks) == range_list(0, disk_count)
+}
+
+pub spec fn are_on_real_disks(pieces: [Piece], disk_count: Int) -> Bool {
+  every piece in pieces {
+    every disk in piece.disks { disk < disk_count }
+  }
+}
+
+pub fn Placement.new(
+  take disk_names: List<Text>,
+  take racks: List<Rack>,
+  take pieces: List<Piece>,
+) -> Placement {
+  proved require disk_names.all_distinct(name => name)
+  proved require has_each_disk_once(racks, disk_names.size)
+  proved require are_on_real_disks(pieces, disk_names.size)
+
+  Placement { disk_names, racks, pieces }
+}
 
 pub fn Placement.total_size(self) -> Nat {
   var total = Nat.zero()
@@ -40,6 +69,8 @@ pub fn Placement.total_size(self) -> Nat {
 pub fn Placement.with_pieces_merged(self) -> Placement {
   var by_layout = Map<(Int, List<Disk>), Piece>()
   for piece in @pieces {
+    invariant are_on_real_disks(by_layout.values(), @disk_names.size)
+
     layout = (piece.needs, piece.disks.sorted())
     edit merged = by_layout.get_or_insert_by(layout, () => Piece { ..piece, size: Nat.zero() })
     merged.size = merged.size.add(piece.size)
