@@ -5,6 +5,8 @@
 import big { Nat }
 import ./placement { Disk, Piece, Placement, Rack, are_on_real_disks, has_each_disk_once }
 
+part map_grammar
+
 // `line` counts from 1, and is none for a mistake in the map as a whole.
 pub data Mistake { line: Int?, message: Text }
 
@@ -17,11 +19,17 @@ type Reader {
   pieces: Map<Text, Piece> = Map(),
 }
 
+spec fn Reader.disk_names(self) -> List<Text> { @disks.entry_list().map(entry => entry.key) }
+spec fn Reader.rack_list(self) -> List<Rack> { @racks.entry_list().map(entry => entry.value) }
+spec fn Reader.piece_list(self) -> List<Piece> { @pieces.entry_list().map(entry => entry.value) }
+
 // This holds after each line that's accepted.
 spec fn Reader.is_sound(self) -> Bool {
   is_numbered(@disks)
-    and has_each_disk_once(@racks.entry_list().map(entry => entry.value), @disks.size)
-    and are_on_real_disks(@pieces.entry_list().map(entry => entry.value), @disks.size)
+    and has_each_disk_once(@rack_list(), @disks.size)
+    and are_on_real_disks(@piece_list(), @disks.size)
+    and (every name, rack in @racks { rack.name == name })
+    and (every name, piece in @pieces { piece.name == name })
 }
 
 spec fn is_numbered(disks: Map<Text, Disk>) -> Bool {
@@ -30,14 +38,37 @@ spec fn is_numbered(disks: Map<Text, Disk>) -> Bool {
 
 const byte_order_mark = "\u{feff}"
 
+fn lines_of(text: Str) -> List<Str> { text.trim_prefix(byte_order_mark).lines() }
+
 pub fn parse(text: Str) -> Placement {
-  lines = text.trim_prefix(byte_order_mark).lines()
+  // No line of an accepted map is skipped or misread, and nothing is added to them.
+  claim if succeeds {
+    every source in lines_of(text) { is_understood(source) }
+  }
+
+  claim if succeeds {
+    declare_racks(lines_of(text), result.racks, result.disk_names)
+  }
+
+  claim if succeeds {
+    declare_pieces(lines_of(text), result.pieces, result.disk_names)
+  }
+
+  // It has some data, and declares no rack or piece twice.
+  claim if succeeds { not result.pieces.is_empty() }
+  claim if succeeds { result.racks.all_distinct(rack => rack.name) }
+  claim if succeeds { result.pieces.all_distinct(piece => piece.name) }
+
+  lines = lines_of(text)
   var reader = Reader {}
 
   // Racks are read first, so that a piece may come before its disks.
   for index, source in lines {
-    invariant reader.is_sound()
+    invariant reader.is_sound() and reader.pieces.is_empty()
+    invariant every done in lines[..index] { is_understood(done) }
+    invariant declare_racks(lines[..index], reader.rack_list(), reader.disk_names())
 
+    proof one_more_line(lines, index, "rack")
     line = split_line(index + 1, source)
     match line.words {
       ["rack", ..] => reader.add_rack(line)
@@ -48,7 +79,9 @@ pub fn parse(text: Str) -> Placement {
 
   for index, source in lines {
     invariant reader.is_sound()
+    invariant declare_pieces(lines[..index], reader.piece_list(), reader.disk_names())
 
+    proof one_more_line(lines, index, "piece")
     line = split_line(index + 1, source)
     if line.words is ["piece", ..] { reader.add_piece(line) }
   }
@@ -63,6 +96,8 @@ pub fn parse(text: Str) -> Placement {
 
 // Returns the words before any comment.
 fn split_line(number: Int, source: Str) -> Line {
+  claim if succeeds { result.words == statement(source) }
+
   // An editor may show a lone CR as a line break, and what follows would join a rack or a comment.
   if source.trim().has('\r') {
     fail Mistake { line: number, message: "the line has a CR with no LF after it" }
@@ -70,6 +105,9 @@ fn split_line(number: Int, source: Str) -> Line {
 
   var words = List<Str>()
   for word in source.words() {
+    invariant words + _rest.remaining() == source.word_list()
+    invariant every done in words { not done.starts_with("#") }
+
     if word.starts_with("#") { break }
     if word.chars.any(char => char.is_unsafe_to_print()) {
       fail Mistake { line: number, message: "the line has a control character" }
@@ -85,14 +123,23 @@ fn Line.mistake(self, message: Str) -> Mistake { Mistake { line: @number, messag
 
 fn Reader.add_rack(edit self, line: Line) {
   proved require @is_sound()
-  claim if succeeds { @is_sound() }
+  claim if succeeds {
+    @is_sound() and (old @disk_names()).is_prefix_of(@disk_names())
+  }
+
+  claim if succeeds {
+    @rack_list().last() is some(rack)
+      and @rack_list() == old @rack_list() + [rack]
+      and declares_rack(line.words, rack, @disk_names())
+  }
 
   ["rack", name, "holds", _, ..] =
     line.words else fail line.mistake("expected 'rack NAME holds DISK...'")
   if @racks.has(name) { fail line.mistake("rack {name} is declared twice") }
 
   var disks = List<Disk>()
-  for disk_name in line.words[3..] {
+  for at, disk_name in line.words[3..] {
+    invariant disks.size == at and @disk_names() == old @disk_names() + line.words[3..3 + at]
     invariant is_numbered(@disks) and @disks.size == old @disks.size + disks.size
     invariant disks == range_list(old @disks.size, @disks.size)
 
@@ -108,6 +155,11 @@ fn Reader.add_rack(edit self, line: Line) {
 fn Reader.add_piece(edit self, line: Line) {
   proved require @is_sound()
   claim if succeeds { @is_sound() }
+  claim if succeeds {
+    @piece_list().last() is some(piece)
+      and @piece_list() == old @piece_list() + [piece]
+      and declares_piece(line.words, piece, @disk_names())
+  }
 
   ["piece", name, "size", size_word, "needs", needs_word, "on", _, ..] =
     line.words else fail line.mistake("expected 'piece NAME size NUMBER needs NUMBER on DISK...'")
@@ -116,7 +168,9 @@ fn Reader.add_piece(edit self, line: Line) {
     else fail line.mistake("the size must be a whole number, with no sign or unit")
 
   var disks = List<Disk>()
-  for disk_name in line.words[7..] {
+  for at, disk_name in line.words[7..] {
+    invariant name_disks(line.words[7..7 + at], disks, @disk_names())
+
     disks.push(@disks.get(disk_name) else fail line.mistake("no rack holds disk {disk_name}"))
   }
 

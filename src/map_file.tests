@@ -1,3 +1,6 @@
+import random
+import ./model
+
 const racks = "rack east holds e1 e2\nrack west holds w1\n"
 
 test "reads racks and pieces in any order, with comments, CR LF and a byte-order mark" {
@@ -9,6 +12,17 @@ test "reads racks and pieces in any order, with comments, CR LF and a byte-order
     == [Rack { name: "east", disks: [0, 1] }, Rack { name: "west", disks: [2] }]
   expect placement.pieces
     == [Piece { name: "a#1", size: Nat.from_u64(7), needs: 2, disks: [2, 0, 2] }]
+}
+
+// The claims say that a wrong map is refused. This says that a right one isn't.
+test "a right map is accepted, with its lines in any order and any line ending" (seed: u64) {
+  world = model.random_world(seed)
+  text = world.map_text()
+  var rng = random.new(seed), lines = text.lines()
+  rng.shuffle(edit lines)
+  placement = parse(lines.join(each("\n", "\r\n", " # note\n\n\t")))
+  expect placement.disk_names.size == world.rack_of.size
+  expect placement.racks.size == world.rack_count and placement.pieces.size == world.pieces.size
 }
 
 // Returns the complaint about some lines that follow the two racks.
