@@ -31,18 +31,6 @@ pub spec fn are_on(exposures: [Exposure], disks: [Int]) -> Bool {
   }
 }
 
-// Renumbers the disks in a standard way. Taken alone, pieces of the same shape have the same
-// counts.
-pub fn Exposure.shape(self) -> Exposure {
-  in_order = @disks.sorted()
-  var disks = List<Disk>()
-  for number, fragments in in_order.chunks_by(disk => disk).map(run => run.size).sorted() {
-    disks.grow_by(fragments, number)
-  }
-
-  Exposure { disks, spare: @spare }
-}
-
 // Returns the number of ways to choose k of `disk_count` disks, for each k from 0 to `limit`.
 pub fn combinations(disk_count: Size, limit: Size) -> List<Nat> {
   claim result.size == limit + 1

@@ -4,6 +4,7 @@ import parallel
 import ./counting { Exposure }
 import ./fraction { Fraction }
 import ./placement { Disk, Piece, Placement, numbered }
+import ./shape { Shape }
 import ./witness { Loss }
 
 // The combinations of one number of failed disks. In a list of rows, that number is the index.
@@ -56,11 +57,11 @@ fn rows_with_dead(placement: Placement, dead: [Disk], limit: Size) -> List<Row> 
   disks = numbered(placement.disk_names.size).filter(disk => not dead.has(disk))
   disk_count = disks.size
   most_failures = min(limit, disk_count)
-  var exposures = List<Exposure>(), size_by_shape = Map<Exposure, Nat>()
+  var exposures = List<Exposure>(), size_by_shape = Map<Shape, Nat>()
   var is_already_lost = false, size_already_lost = Nat.zero()
   for piece in placement.pieces {
     if exposure_of(piece, dead) is some(exposure) {
-      edit size = size_by_shape.get_or_insert(exposure.shape(), Nat.zero())
+      edit size = size_by_shape.get_or_insert(Shape.of(exposure), Nat.zero())
       size = size.add(piece.size)
       exposures.push(exposure)
     } else {
@@ -86,10 +87,10 @@ fn rows_with_dead(placement: Placement, dead: [Disk], limit: Size) -> List<Row> 
 
 // Unlike chances, amounts do add up across pieces. So each piece contributes its size once for
 // every combination that loses it, whatever else that combination loses.
-fn amounts_lost(size_by_shape: Map<Exposure, Nat>, disk_count: Size, limit: Size) -> List<Nat> {
+fn amounts_lost(size_by_shape: Map<Shape, Nat>, disk_count: Size, limit: Size) -> List<Nat> {
   var amounts = List.filled(limit + 1, Nat.zero())
   for shape, size in size_by_shape {
-    for failures, count in counting.count_losing([shape], numbered(disk_count), limit) {
+    for failures, count in shape.count_losing(disk_count, limit) {
       amounts[failures] = amounts[failures].add(size.mul(count))
     }
   }

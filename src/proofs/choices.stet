@@ -123,6 +123,20 @@ pub proof fn count_in_any_order(a: [Int], b: [Int], k: Int, passes: fn([Int]) ->
   ways_counts_choices(b, k, [], passes)
 }
 
+pub proof fn sums_in_any_order(a: [Int], b: [Int], k: Int, limit: Int) {
+  require is_permutation(a, b)
+  claim choices(a, k).count(choice => choice.sum() > limit)
+    == choices(b, k).count(choice => choice.sum() > limit)
+
+  prove every two: TwoLists {
+    if is_permutation(two.first, two.second) { two.first.sum() == two.second.sum() }
+  } by {
+    permutation_sum(two.first, two.second, item => item)
+  }
+
+  count_in_any_order(a, b, k, choice => choice.sum() > limit)
+}
+
 pub proof fn choices_of_renamed(items: [Int], k: Int, rename: fn(Int) -> Int) {
   decreases items.size
   claim choices(items.map(rename), k) == choices(items, k).map(choice => choice.map(rename))
