@@ -18,10 +18,35 @@ pub data Rack { name: Text, disks: List<Disk> }
 pub data Piece { name: Text, size: Nat, needs: Int, disks: List<Disk> }
   where 1 <= needs <= disks.size
 
-// `dead` are the disks of a dead rack, and `failed` are any others that are down.
+// A piece is lost exactly when fewer of its copies or fragments remain than it needs. `dead` are
+// the disks of a dead rack, and `failed` are any others that are down.
+pub spec fn Piece.has_too_few(self, dead: [Int], failed: [Int]) -> Bool {
+  @disks.count(disk => not dead.has(disk) and not failed.has(disk)) < @needs
+}
+
+pub spec fn any_lost(pieces: [Piece], dead: [Int], failed: [Int]) -> Bool {
+  pieces.any(piece => piece.has_too_few(dead, failed))
+}
+
+pub spec fn size_lost(pieces: [Piece], dead: [Int], failed: [Int]) -> Int {
+  pieces.sum(piece => if piece.has_too_few(dead, failed) { piece.size.value() } else { 0 })
+}
+
+// Any disks at all that are down.
+pub spec data Outage { dead: List<Int>, failed: List<Int> }
+
+// Every outage loses some of both lists of pieces or of neither, and the same amount.
+pub spec fn lose_alike(some_pieces: [Piece], others: [Piece]) -> Bool {
+  every outage: Outage {
+    any_lost(some_pieces, outage.dead, outage.failed)
+        == any_lost(others, outage.dead, outage.failed)
+      and size_lost(some_pieces, outage.dead, outage.failed)
+        == size_lost(others, outage.dead, outage.failed)
+  }
+}
+
 pub fn Piece.is_lost(self, dead: [Disk], failed: [Disk]) -> Bool {
-  // A piece is lost exactly when fewer of its copies or fragments remain than it needs.
-  claim result == (@disks.count(disk => not dead.has(disk) and not failed.has(disk)) < @needs)
+  claim result == @has_too_few(dead, failed)
 
   @disks.count(disk => dead.has(disk) or failed.has(disk)) > @disks.size - @needs
 }
@@ -59,6 +84,8 @@ pub fn Placement.new(
 }
 
 pub fn Placement.total_size(self) -> Nat {
+  claim result.value() == @pieces.sum(piece => piece.size.value())
+
   var total = Nat.zero()
   for piece in @pieces { total = total.add(piece.size) }
   total
@@ -67,14 +94,56 @@ pub fn Placement.total_size(self) -> Nat {
 // Joins the pieces that are always lost together, because they need as many of the same disks. The
 // joined piece has their total size, and the first one's name.
 pub fn Placement.with_pieces_merged(self) -> Placement {
+  claim result.disk_names == @disk_names and result.racks == @racks
+  claim lose_alike(result.pieces, @pieces)
+
   var by_layout = Map<(Int, List<Disk>), Piece>()
-  for piece in @pieces {
+  for at, piece in @pieces {
     invariant are_on_real_disks(by_layout.values(), @disk_names.size)
+    invariant every key, kept in by_layout {
+      key.0 == kept.needs and is_permutation(key.1, kept.disks)
+    }
+
+    invariant lose_alike(by_layout.values(), @pieces[..at])
 
     layout = (piece.needs, piece.disks.sorted())
+    spec before = by_layout.values()
+    spec index = by_layout.keys().find(layout) else before.size
     edit merged = by_layout.get_or_insert_by(layout, () => Piece { ..piece, size: Nat.zero() })
     merged.size = merged.size.add(piece.size)
+    proof one_more_merged(before, by_layout.values(), index, @pieces[..at], piece)
   }
 
   Placement { disk_names: @disk_names, racks: @racks, pieces: by_layout.values() }
+}
+
+// The piece is added to the merged one at `index`, which may be new.
+proof fn one_more_merged(before: [Piece], after: [Piece], index: Int, done: [Piece], piece: Piece) {
+  require lose_alike(before, done), 0 <= index <= before.size, index < after.size
+  require after[index].needs == piece.needs and is_permutation(after[index].disks, piece.disks)
+  require if index == before.size {
+    after == before + [after[index]] and after[index].size.value() == piece.size.value()
+  } else {
+    after == before.with_item_at(index, after[index])
+      and after[index].needs == before[index].needs
+      and after[index].disks == before[index].disks
+      and after[index].size.value() == before[index].size.value() + piece.size.value()
+  }
+
+  claim lose_alike(after, done + [piece])
+
+  prove every outage: Outage {
+    after[index].has_too_few(outage.dead, outage.failed)
+      == piece.has_too_few(outage.dead, outage.failed)
+  }
+
+  prove every outage: Outage {
+    any_lost(after, outage.dead, outage.failed)
+      == any_lost(done + [piece], outage.dead, outage.failed)
+  }
+
+  prove every outage: Outage {
+    size_lost(after, outage.dead, outage.failed)
+      == size_lost(done + [piece], outage.dead, outage.failed)
+  }
 }
