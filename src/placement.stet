@@ -1,5 +1,6 @@
 // Disks, racks, and where each piece of data lives.
 import big { Nat }
+import ./choices { choices }
 
 // A position in a placement's `disk_names`.
 pub type Disk = Size
@@ -81,6 +82,24 @@ pub fn Placement.new(
   proved require are_on_real_disks(pieces, disk_names.size)
 
   Placement { disk_names, racks, pieces }
+}
+
+pub spec fn Placement.disks_outside(self, dead: [Int]) -> List<Int> {
+  range_list(0, @disk_names.size).filter(disk => not dead.has(disk))
+}
+
+// Every way for k disks to fail beside the dead ones.
+pub spec fn Placement.combinations(self, dead: [Int], k: Int) -> List<List<Int>> {
+  choices(@disks_outside(dead), k)
+}
+
+// A combination counts once, however many pieces it destroys.
+pub spec fn Placement.losing(self, dead: [Int], k: Int) -> Int {
+  @combinations(dead, k).count(failed => any_lost(@pieces, dead, failed))
+}
+
+pub spec fn Placement.amount_lost(self, dead: [Int], k: Int) -> Int {
+  @combinations(dead, k).sum(failed => size_lost(@pieces, dead, failed))
 }
 
 pub fn Placement.total_size(self) -> Nat {

@@ -1,11 +1,14 @@
 // Works out what a placement risks, for each number of failed disks.
 import big { Nat }
 import parallel
+import ./choices { choices, has_no_repeats }
 import ./counting { Exposure }
 import ./fraction { Fraction }
-import ./placement { Disk, Piece, Placement, numbered }
+import ./placement { Disk, Piece, Outage, Placement, any_lost, lose_alike, numbered, size_lost }
 import ./shape { Shape }
 import ./witness { Loss }
+
+part proofs/risk
 
 // The combinations of one number of failed disks. In a list of rows, that number is the index.
 pub data Row {
@@ -28,6 +31,15 @@ pub data Assessment {
   no_rack: Scenario,
   each_rack: List<Scenario>,  // in the order of the placement's racks
   any_rack: List<Row>,        // their totals, so a combination is a rack and a set of other disks
+}
+
+// The rows are all there, and are what trying every combination would give.
+pub spec fn are_rows_of(rows: [Row], placement: Placement, dead: [Int], limit: Int) -> Bool {
+  rows.size == min(limit, placement.disks_outside(dead).size) + 1 and every k, row in rows {
+    row.combinations.value() == placement.combinations(dead, k).size
+      and row.losing.value() == placement.losing(dead, k)
+      and row.amount_lost.value() == placement.amount_lost(dead, k)
+  }
 }
 
 pub fn assess(placement: Placement, limit: Size) -> Assessment {
@@ -54,30 +66,78 @@ fn scenario(placement: Placement, merged: Placement, dead: [Disk], limit: Size) 
 }
 
 fn rows_with_dead(placement: Placement, dead: [Disk], limit: Size) -> List<Row> {
+  claim are_rows_of(result, placement, dead, limit)
+
   disks = numbered(placement.disk_names.size).filter(disk => not dead.has(disk))
-  disk_count = disks.size
-  most_failures = min(limit, disk_count)
+  prove disks == placement.disks_outside(dead)
+  proof disks_outside_differ(placement, dead)
+  most_failures = min(limit, disks.size)
+  combinations = counting.combinations(disks.size, most_failures)
   var exposures = List<Exposure>(), size_by_shape = Map<Shape, Nat>()
   var is_already_lost = false, size_already_lost = Nat.zero()
-  for piece in placement.pieces {
+  for at, piece in placement.pieces {
+    spec done = placement.pieces[..at]
+
+    invariant counting.are_on(exposures, disks)
+    invariant every shape, _ in size_by_shape { shape.fragments.size <= disks.size }
+    invariant every outage: Outage {
+      any_lost(done, dead, outage.failed)
+        == (is_already_lost or exposures.any(exposure => exposure.is_lost(outage.failed)))
+    }
+
+    invariant every k in 0..most_failures + 1 {
+      amount_by_pieces(done, dead, disks, k)
+        == size_already_lost.value() * choices(disks, k).size
+          + amount_by_shapes(size_by_shape.entry_list(), disks.size, k)
+    }
+
     if exposure_of(piece, dead) is some(exposure) {
-      edit size = size_by_shape.get_or_insert(Shape.of(exposure), Nat.zero())
-      size = size.add(piece.size)
+      shape = Shape.of(exposure)
+      prove counting.are_on([exposure], disks) and shape.counts_like(exposure, disks)
+      prove every k in 0..most_failures + 1 {
+        times_lost(piece, dead, disks, k) == shape.losing(disks.size, k)
+      } by {
+        exposure_counts_alike(piece, dead, exposure, disks, k)
+      }
+
+      add_size(edit size_by_shape, shape, piece.size)
       exposures.push(exposure)
     } else {
+      prove every k in 0..most_failures + 1 {
+        times_lost(piece, dead, disks, k) == choices(disks, k).size
+      } by {
+        always_lost(piece, dead, disks, k)
+      }
+
       is_already_lost = true
       size_already_lost = size_already_lost.add(piece.size)
     }
   }
 
-  combinations = counting.combinations(disk_count, most_failures)
+  prove every k in 0..most_failures + 1 { combinations[k].value() == choices(disks, k).size } by {
+    choices.number_of_choices(disks, k)
+  }
+
+  prove every k in 0..most_failures + 1 {
+    placement.losing(dead, k)
+      == if is_already_lost { choices(disks, k).size } else { counting.losing(exposures, disks, k) }
+  } by {
+    exposures_count_alike(placement, dead, is_already_lost, exposures, k)
+  }
+
+  prove every k in 0..most_failures + 1 {
+    placement.amount_lost(dead, k) == amount_by_pieces(placement.pieces, dead, disks, k)
+  } by {
+    amounts_add_up(placement.pieces, dead, disks, k)
+  }
+
   losing = if is_already_lost {
     copy combinations
   } else {
     counting.count_losing(exposures, disks, most_failures)
   }
 
-  amounts = amounts_lost(size_by_shape, disk_count, most_failures)
+  amounts = amounts_lost(size_by_shape, disks.size, most_failures)
   List.filled_by(most_failures + 1, k => Row {
     combinations: combinations[k],
     losing: losing[k],
@@ -85,14 +145,40 @@ fn rows_with_dead(placement: Placement, dead: [Disk], limit: Size) -> List<Row> 
   })
 }
 
+fn add_size(edit size_by_shape: Map<Shape, Nat>, shape: Shape, size: Nat) {
+  claim every other, _ in size_by_shape { other == shape or (old size_by_shape).has(other) }
+  claim every disk_count: Size {
+    every k: Size {
+      amount_by_shapes(size_by_shape.entry_list(), disk_count, k)
+        == amount_by_shapes((old size_by_shape).entry_list(), disk_count, k)
+          + size.value() * shape.losing(disk_count, k)
+    }
+  }
+
+  edit total = size_by_shape.get_or_insert(shape, Nat.zero())
+  total = total.add(size)
+}
+
 // Unlike chances, amounts do add up across pieces. So each piece contributes its size once for
 // every combination that loses it, whatever else that combination loses.
 fn amounts_lost(size_by_shape: Map<Shape, Nat>, disk_count: Size, limit: Size) -> List<Nat> {
+  proved require limit <= disk_count
+  proved require every shape, _ in size_by_shape { shape.fragments.size <= disk_count }
+  claim result.size == limit + 1
+  claim every k, amount in result {
+    amount.value() == amount_by_shapes(size_by_shape.entry_list(), disk_count, k)
+  }
+
   var amounts = List.filled(limit + 1, Nat.zero())
-  for shape, size in size_by_shape {
-    for failures, count in shape.count_losing(disk_count, limit) {
-      amounts[failures] = amounts[failures].add(size.mul(count))
+  entries = size_by_shape.entry_list()
+  for at, entry in entries {
+    invariant amounts.size == limit + 1
+    invariant every k, amount in amounts {
+      amount.value() == amount_by_shapes(entries[..at], disk_count, k)
     }
+
+    counts = entry.key.count_losing(disk_count, limit)
+    amounts = List.filled_by(limit + 1, k => amounts[k].add(entry.value.mul(counts[k])))
   }
 
   amounts
@@ -100,17 +186,20 @@ fn amounts_lost(size_by_shape: Map<Shape, Nat>, disk_count: Size, limit: Size) -
 
 // Returns what's left of a piece without the dead disks, or none if they lose it by themselves.
 fn exposure_of(piece: Piece, dead: [Disk]) -> Exposure? {
-  claim (result is none) == piece.is_lost(dead, [])
+  claim (result is none) == piece.has_too_few(dead, [])
   claim if result is some(left) {
-    every failed: List<Disk> {
-      piece.is_lost(dead, failed) == (left.disks.count(disk => failed.has(disk)) > left.spare)
-    }
+    every disk in left.disks { piece.disks.has(disk) and not dead.has(disk) }
+  }
+
+  claim every outage: Outage {
+    piece.has_too_few(dead, outage.failed)
+      == if result is some(left) { left.is_lost(outage.failed) } else { true }
   }
 
   disks = piece.disks.filter(disk => not dead.has(disk))
-  prove every failed: List<Disk> {
-    piece.disks.count(disk => not dead.has(disk) and not failed.has(disk))
-      == disks.size - disks.count(disk => failed.has(disk))
+  prove every outage: Outage {
+    piece.disks.count(disk => not dead.has(disk) and not outage.failed.has(disk))
+      == disks.size - disks.count(disk => outage.failed.has(disk))
   }
 
   Exposure { spare: try Size.of(disks.size - piece.needs), disks }
