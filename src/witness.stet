@@ -1,5 +1,8 @@
 // Finds real sets of disks that lose data, for the warnings.
-import ./placement { Disk, Piece, Placement }
+import ./choices { has_no_repeats, occurrences }
+import ./placement { Disk, Piece, Placement, any_lost }
+
+part proofs/witness
 
 // Some failed disks, and the pieces that are lost with them.
 pub data Loss { failed: List<Disk>, pieces: List<Piece> }
@@ -20,6 +23,15 @@ pub fn smallest_loss(placement: Placement, dead: [Disk]) -> Loss? {
     every disk in loss.failed { placement.pieces.any(piece => piece.disks.has(disk)) }
   }
 
+  // No smaller set of disks loses anything.
+  claim if result is some(loss) {
+    every other: List<Disk> {
+      if has_no_repeats(other) and any_lost(placement.pieces, dead, other) {
+        other.size >= loss.failed.size
+      }
+    }
+  }
+
   weakest = try placement.pieces.find_min_by(piece => fewest_to_lose(piece, dead).size)
   failed = fewest_to_lose(placement.pieces[weakest], dead)
   Loss { failed, pieces: placement.pieces.filter(piece => piece.is_lost(dead, failed)) }
@@ -35,15 +47,40 @@ fn fewest_to_lose(piece: Piece, dead: [Disk]) -> List<Disk> {
   claim piece.is_lost(dead, result)
   claim are_other_disks(result, dead)
   claim every disk in result { piece.disks.has(disk) }
+  claim takes_at_least(piece, dead, result.size)
 
   fullest_first = piece.disks.sorted_by(disk => -piece.disks.count(other => other == disk))
+  prove every disk in fullest_first {
+    piece.disks.count(other => other == disk) == occurrences(piece.disks, disk)
+  }
+
   var failed = List<Disk>()
   for at, disk in fullest_first {
     invariant every done in fullest_first[..at] { dead.has(done) or failed.has(done) }
+    invariant every done in failed { fullest_first[..at].has(done) }
+    invariant are_other_disks(failed, dead) and takes_at_least(piece, dead, failed.size)
 
     if piece.is_lost(dead, failed) { break }
+    prove every done in failed {
+      occurrences(piece.disks, done) >= occurrences(piece.disks, disk)
+    }
+
+    prove every other in piece.disks {
+      dead.has(other)
+        or failed.has(other)
+        or occurrences(piece.disks, other) <= occurrences(piece.disks, disk)
+    }
+
+    proof fullest_do_most_harm(piece, dead, failed, occurrences(piece.disks, disk))
     if not dead.has(disk) { failed.push_unique(disk) }
   }
 
   failed
+}
+
+// No set of fewer disks than this loses the piece.
+spec fn takes_at_least(piece: Piece, dead: [Int], fewest: Int) -> Bool {
+  every other: List<Disk> {
+    if has_no_repeats(other) and piece.has_too_few(dead, other) { other.size >= fewest }
+  }
 }

@@ -29,7 +29,7 @@ pub proof fn count_by_first(items: [Int], k: Int, passes: fn([Int]) -> Bool) {
       + choices(items[1..], k).count(choice => passes(choice))
 }
 
-proof fn no_repeats_without(items: [Int], at: Int) {
+pub proof fn no_repeats_without(items: [Int], at: Int) {
   require has_no_repeats(items), 0 <= at < items.size
   claim has_no_repeats(items.without(at)), not items.without(at).has(items[at])
   claim every item in items { item == items[at] or items.without(at).has(item) }
