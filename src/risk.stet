@@ -4,9 +4,11 @@ import parallel
 import ./choices { choices, has_no_repeats }
 import ./counting { Exposure }
 import ./fraction { Fraction }
-import ./placement { Disk, Piece, Outage, Placement, any_lost, lose_alike, numbered, size_lost }
+import ./placement {
+  Disk, Piece, Outage, Placement, Rack, any_lost, lose_alike, numbered, size_lost,
+}
 import ./shape { Shape }
-import ./witness { Loss }
+import ./witness { Loss, is_safe_below }
 
 part proofs/risk
 
@@ -42,18 +44,65 @@ pub spec fn are_rows_of(rows: [Row], placement: Placement, dead: [Int], limit: I
   }
 }
 
+// A warning is a real loss by the fewest disks, and is left out only if the limit is safe.
+pub spec fn is_warning_of(warning: Loss?, placement: Placement, dead: [Disk], limit: Int) -> Bool {
+  loss = warning else return is_safe_below(placement, dead, limit + 1)
+  loss.failed.size <= limit
+    and loss.is_real(placement, dead)
+    and is_safe_below(placement, dead, loss.failed.size)
+}
+
+pub spec fn Scenario.describes(self, placement: Placement, dead: [Disk], limit: Int) -> Bool {
+  are_rows_of(@rows, placement, dead, limit) and is_warning_of(@warning, placement, dead, limit)
+}
+
+// There's a row if some rack leaves that many disks, and each is the sum over all the racks.
+pub spec fn are_rack_totals(rows: [Row], placement: Placement, limit: Int) -> Bool {
+  racks = placement.racks
+  rows.size <= limit + 1
+    and (every k in 0..limit + 1 {
+      (k < rows.size) == racks.any(rack => k <= placement.disks_outside(rack.disks).size)
+    })
+    and every k, row in rows {
+      row.combinations.value() == racks.sum(rack => placement.combinations(rack.disks, k).size)
+        and row.losing.value() == racks.sum(rack => placement.losing(rack.disks, k))
+        and row.amount_lost.value() == racks.sum(rack => placement.amount_lost(rack.disks, k))
+    }
+}
+
+pub spec fn Assessment.describes(self, placement: Placement, limit: Int) -> Bool {
+  @no_rack.describes(placement, [], limit)
+    and @each_rack.size == placement.racks.size
+    and (every i, rack in placement.racks { @each_rack[i].describes(placement, rack.disks, limit) })
+    and are_rack_totals(@any_rack, placement, limit)
+}
+
 pub fn assess(placement: Placement, limit: Size) -> Assessment {
+  claim result.describes(placement, limit)
+
   merged = placement.with_pieces_merged()
   no_disks = List<Disk>()
   dead_sets = [no_disks] + placement.racks.map(rack => rack.disks)
   var each_rack = parallel.map(dead_sets, dead => scenario(placement, merged, dead, limit))
+  prove every i, dead in dead_sets { each_rack[i].describes(placement, dead, limit) }
   no_rack = each_rack.remove(0)
-  Assessment { no_rack, any_rack: totals(each_rack), each_rack }
+  prove every i, rack in placement.racks {
+    dead_sets[i + 1] == rack.disks and each_rack[i].describes(placement, rack.disks, limit)
+  }
+
+  any_rack = totals(each_rack)
+  proof totals_are_over_racks(any_rack, each_rack, placement, limit)
+  Assessment { no_rack, any_rack, each_rack }
 }
 
 // The merged placement is quicker to count, but a warning has to name the real pieces.
 fn scenario(placement: Placement, merged: Placement, dead: [Disk], limit: Size) -> Scenario {
+  proved require merged.disk_names == placement.disk_names
+    and lose_alike(merged.pieces, placement.pieces)
+  claim result.describes(placement, dead, limit)
+
   rows = rows_with_dead(merged, dead, limit)
+  proof merged_rows_are_the_same(rows, merged, placement, dead, limit)
   smallest = witness.smallest_loss(placement, dead)
   warning = if smallest is some(loss) and loss.failed.size <= limit { smallest } else { none }
 
@@ -207,11 +256,24 @@ fn exposure_of(piece: Piece, dead: [Disk]) -> Exposure? {
 
 // A larger rack leaves fewer disks to fail, so it may have fewer rows.
 fn totals(scenarios: [Scenario]) -> List<Row> {
+  claim are_totals(result, scenarios)
+
   var sums = List<Row>()
-  for each_scenario in scenarios {
+  for at, each_scenario in scenarios {
+    invariant are_totals(sums, scenarios[..at])
+
+    spec before = sums
     for failures, row in each_scenario.rows {
+      invariant sums.size == max(before.size, failures)
+      invariant every k in failures..before.size { sums[k] == before[k] }
+      invariant every k in 0..failures {
+        numbers_at(sums, k) == numbers_at(before, k).plus(numbers_at(each_scenario.rows, k))
+      }
+
       if failures < sums.size { sums[failures] = sums[failures].plus(row) } else { sums.push(row) }
     }
+
+    proof one_more_scenario(before, sums, scenarios[..at], each_scenario)
   }
 
   sums

@@ -7,30 +7,33 @@ part proofs/witness
 // Some failed disks, and the pieces that are lost with them.
 pub data Loss { failed: List<Disk>, pieces: List<Piece> }
 
+// The disks are the placement's and hold data. They lose something, and the pieces that are named
+// are exactly those that they lose.
+pub spec fn Loss.is_real(self, placement: Placement, dead: [Disk]) -> Bool {
+  are_other_disks(@failed, dead)
+    and (every disk in @failed {
+      disk < placement.disk_names.size and placement.pieces.any(piece => piece.disks.has(disk))
+    })
+    and not @pieces.is_empty()
+    and @pieces == placement.pieces.filter(piece => piece.has_too_few(dead, @failed))
+}
+
+// No set of fewer disks than this loses anything.
+pub spec fn is_safe_below(placement: Placement, dead: [Int], fewest: Int) -> Bool {
+  every failed: List<Disk> {
+    if has_no_repeats(failed) and failed.size < fewest {
+      not any_lost(placement.pieces, dead, failed)
+    }
+  }
+}
+
 // Returns a loss by as few disks as possible beside the dead ones, or none if there are no pieces.
 // Any set that loses something loses one piece, so it's enough to try each piece alone.
 pub fn smallest_loss(placement: Placement, dead: [Disk]) -> Loss? {
   claim (result is none) == placement.pieces.is_empty()
 
-  // The disks lose something, and the pieces that are named are exactly those that they lose.
-  claim if result is some(loss) {
-    not loss.pieces.is_empty()
-      and loss.pieces == placement.pieces.filter(piece => piece.is_lost(dead, loss.failed))
-  }
-
-  claim if result is some(loss) { are_other_disks(loss.failed, dead) }
-  claim if result is some(loss) {
-    every disk in loss.failed { placement.pieces.any(piece => piece.disks.has(disk)) }
-  }
-
-  // No smaller set of disks loses anything.
-  claim if result is some(loss) {
-    every other: List<Disk> {
-      if has_no_repeats(other) and any_lost(placement.pieces, dead, other) {
-        other.size >= loss.failed.size
-      }
-    }
-  }
+  claim if result is some(loss) { loss.is_real(placement, dead) }
+  claim if result is some(loss) { is_safe_below(placement, dead, loss.failed.size) }
 
   weakest = try placement.pieces.find_min_by(piece => fewest_to_lose(piece, dead).size)
   failed = fewest_to_lose(placement.pieces[weakest], dead)
