@@ -1,5 +1,6 @@
 // Decides which of two placements is better.
 import big { Nat }
+import ./choices
 import ./placement { Placement }
 import ./risk { Assessment }
 
@@ -30,14 +31,54 @@ fn rack_by_disk(placement: Placement) -> Map<Text, Text> {
   racks
 }
 
+// The fewest failed disks come first, and then no dead rack before a dead rack.
+spec fn is_in_order(list: [Contest]) -> Bool {
+  every j in 0..list.size {
+    every i in 0..j { rank(list[i]) < rank(list[j]) }
+  }
+}
+
+spec fn rank(contest: Contest) -> Int { 2 * contest.failures + Int(contest.has_dead_rack) }
+
+spec fn has_contest(list: [Contest], has_dead_rack: Bool, failures: Int) -> Bool {
+  list.any(contest => contest.has_dead_rack == has_dead_rack and contest.failures == failures)
+}
+
+spec fn rows_for(assessment: Assessment, has_dead_rack: Bool) -> List<risk.Row> {
+  if has_dead_rack { assessment.any_rack } else { assessment.no_rack.rows }
+}
+
+// Each contest has the counts of one row of each assessment.
+spec fn are_from(list: [Contest], first: Assessment, second: Assessment) -> Bool {
+  every contest in list {
+    rows_for(first, contest.has_dead_rack).get(contest.failures) is some(ours)
+      and rows_for(second, contest.has_dead_rack).get(contest.failures) is some(theirs)
+      and contest.first == ours.losing
+      and contest.second == theirs.losing
+  }
+}
+
+spec fn has_rows_below(list: [Contest], first: Assessment, end: Int) -> Bool {
+  every k in 0..end {
+    has_contest(list, false, k) and (k >= first.any_rack.size or has_contest(list, true, k))
+  }
+}
+
 // Lists the contests with the fewest failed disks first, since those failures are the likeliest. A
 // higher limit then only adds to the end, so it may break a tie, but never changes a winner.
 pub fn contests(first: Assessment, second: Assessment) -> List<Contest> {
   require first.no_rack.rows.size == second.no_rack.rows.size
   require first.any_rack.size == second.any_rack.size
 
+  claim is_in_order(result) and are_from(result, first, second)
+  claim has_rows_below(result, first, first.no_rack.rows.size)
+
   var list = List<Contest>()
   for failures, row in first.no_rack.rows {
+    invariant is_in_order(list) and are_from(list, first, second)
+    invariant has_rows_below(list, first, failures)
+    invariant every contest in list { contest.failures < failures }
+
     other = second.no_rack.rows[failures]
     list.push(Contest { has_dead_rack: false, failures, first: row.losing, second: other.losing })
     if failures < first.any_rack.size {
@@ -51,6 +92,81 @@ pub fn contests(first: Assessment, second: Assessment) -> List<Contest> {
   }
 
   list
+}
+
+// A placement's losing combinations of k disks, with no dead rack or with any one.
+spec fn losing(placement: Placement, has_dead_rack: Bool, k: Int) -> Int {
+  if has_dead_rack {
+    placement.racks.sum(rack => placement.losing(rack.disks, k))
+  } else {
+    placement.losing([], k)
+  }
+}
+
+// The list has the two placements' own counts, in order. It leaves out no kind of failure within
+// the limit that could lose anything.
+pub spec fn are_contests_of(
+  list: [Contest],
+  first: Placement,
+  second: Placement,
+  limit: Int,
+) -> Bool {
+  is_in_order(list)
+    and (every contest in list {
+      contest.failures <= limit
+        and contest.first.value() == losing(first, contest.has_dead_rack, contest.failures)
+        and contest.second.value() == losing(second, contest.has_dead_rack, contest.failures)
+    })
+    and every k in 0..limit + 1 {
+      (has_contest(list, false, k)
+          or (losing(first, false, k) == 0 and losing(second, false, k) == 0))
+        and (has_contest(list, true, k)
+          or (losing(first, true, k) == 0 and losing(second, true, k) == 0))
+    }
+}
+
+pub proof fn contests_are_the_placements_own(
+  first: Placement,
+  second: Placement,
+  first_risk: Assessment,
+  second_risk: Assessment,
+  limit: Int,
+) {
+  require first_risk.describes(first, limit), second_risk.describes(second, limit), limit >= 0
+  require first_risk.no_rack.rows.size == second_risk.no_rack.rows.size
+  require first_risk.any_rack.size == second_risk.any_rack.size
+  claim are_contests_of(contests(first_risk, second_risk), first, second, limit)
+
+  rows_have_the_counts(first_risk, first, limit)
+  rows_have_the_counts(second_risk, second, limit)
+}
+
+proof fn rows_have_the_counts(assessment: Assessment, placement: Placement, limit: Int) {
+  require assessment.describes(placement, limit), limit >= 0
+  claim assessment.any_rack.size <= assessment.no_rack.rows.size <= limit + 1
+  claim every k in 0..limit + 1 {
+    losing(placement, false, k)
+      == if k < assessment.no_rack.rows.size {
+        assessment.no_rack.rows[k].losing.value()
+      } else {
+        0
+      }
+  } by {
+    choices.choices_at_the_ends(placement.disks_outside([]), k)
+  }
+
+  claim every k in 0..limit + 1 {
+    losing(placement, true, k)
+      == if k < assessment.any_rack.size { assessment.any_rack[k].losing.value() } else { 0 }
+  } by {
+    prove every rack in placement.racks {
+      k < assessment.any_rack.size or placement.losing(rack.disks, k) == 0
+    } by {
+      choices.choices_at_the_ends(placement.disks_outside(rack.disks), k)
+    }
+  }
+
+  prove placement.disks_outside([]).size == placement.disk_names.size
 }
 
 // Returns the side with fewer losing combinations, or none if they have as many.
@@ -97,5 +213,19 @@ pub proof fn order_is_ignored(list: [Contest], swapped: [Contest]) {
   claim match decide(list) {
     :tie => decide(swapped) is :tie
     :win(side, at) => decide(swapped) is :win(other, other_at) and other != side and other_at == at
+  }
+}
+
+// In terms of the placements themselves, a tie means that no count within the limit differs.
+pub proof fn tie_means_equal_counts(
+  list: [Contest],
+  first: Placement,
+  second: Placement,
+  limit: Int,
+) {
+  require are_contests_of(list, first, second, limit)
+  claim (decide(list) is :tie) == every k in 0..limit + 1 {
+    losing(first, false, k) == losing(second, false, k)
+      and losing(first, true, k) == losing(second, true, k)
   }
 }

@@ -39,12 +39,31 @@ fn load(file: cli.File) -> Placement {
 }
 
 fn report_on_one(options: Options) -> Text {
+  claim before report.of_placement(_, shown, risks, _) {
+    last load(options.map) returned loaded
+      and shown == loaded
+      and risks.describes(loaded, options.up_to)
+  }
+
   placement = load(options.map)
   assessment = risk.assess(placement, options.up_to)
   report.of_placement(name_of(options.map), placement, assessment, options.each_rack)
 }
 
 fn report_on_two(options: Options, other: cli.File) -> Text {
+  claim before report.of_placement(_, shown, risks, _) { risks.describes(shown, options.up_to) }
+
+  // The verdict is on the two files' own counts, each under its own name.
+  claim before report.of_comparison(titles, list) {
+    titles.first == name_of(options.map)
+      and titles.second == name_of(other)
+      and any load(one_file) returned one {
+        one_file == options.map and any load(other_file) returned another {
+          other_file == other and comparison.are_contests_of(list, one, another, options.up_to)
+        }
+      }
+  }
+
   names = report.Names { first: name_of(options.map), second: name_of(other) }
   first = load(options.map)
   second = load(other)
@@ -55,10 +74,14 @@ fn report_on_two(options: Options, other: cli.File) -> Text {
 
   first_risk = risk.assess(first, options.up_to)
   second_risk = risk.assess(second, options.up_to)
+  contests = comparison.contests(first_risk, second_risk)
+  proof comparison.contests_are_the_placements_own(
+    first, second, first_risk, second_risk, options.up_to,
+  )
   sections = [
     report.of_placement(names.first, first, first_risk, options.each_rack),
     report.of_placement(names.second, second, second_risk, options.each_rack),
-    report.of_comparison(names, comparison.contests(first_risk, second_risk)),
+    report.of_comparison(names, contests),
   ]
   sections.join("\n") + report.size_note(first, second)
 }
