@@ -1,8 +1,10 @@
 // Decides which of two placements is better.
 import big { Nat }
 import ./choices
-import ./placement { Placement }
+import ./placement { Placement, Rack }
 import ./risk { Assessment }
+
+part proofs/comparison
 
 pub type Side = first | second
 
@@ -15,6 +17,8 @@ pub type Verdict = tie | win(side: Side, at: Size)
 // Returns a disk that the placements don't both have in the same rack. If there is one, their
 // counts are of different combinations, and can't be compared.
 pub fn mismatched_disk(first: Placement, second: Placement) -> Text? {
+  claim (result is none) == (has_disks_of(first, second) and has_disks_of(second, first))
+
   first_racks = rack_by_disk(first)
   second_racks = rack_by_disk(second)
   (first.disk_names + second.disk_names).first_where(
@@ -22,10 +26,48 @@ pub fn mismatched_disk(first: Placement, second: Placement) -> Text? {
   )
 }
 
+// Each disk of `other` is in the placement too, in a rack of the same name.
+spec fn has_disks_of(placement: Placement, other: Placement) -> Bool {
+  every disk in homes(other) { homes(placement).has(disk) }
+}
+
+// The name of each disk, with that of its rack.
+spec fn homes(placement: Placement) -> List<(Text, Text)> {
+  placement.racks.flat_map(rack => homes_in(rack, placement.disk_names))
+}
+
+spec fn homes_in(rack: Rack, disk_names: [Text]) -> List<(Text, Text)> {
+  rack.disks.map(disk => (disk_names.get(disk) else "", rack.name))
+}
+
 fn rack_by_disk(placement: Placement) -> Map<Text, Text> {
+  claim result.entry_list().map(entry => (entry.key, entry.value)) == homes(placement)
+  claim result.keys() == placement.disk_names
+
+  spec names = placement.disk_names
   var racks = Map<Text, Text>()
-  for rack in placement.racks {
-    for disk in rack.disks { racks[placement.disk_names[disk]] = rack.name }
+  for at, rack in placement.racks {
+    spec done = placement.racks[..at]
+
+    invariant racks.entry_list().map(entry => (entry.key, entry.value))
+      == done.flat_map(each => homes_in(each, names))
+    invariant racks.size == done.flat_map(each => each.disks).size
+      and racks.keys() == names[..racks.size]
+
+    spec before = racks
+    prove placement.racks == done + [rack] + placement.racks[at + 1..]
+    prove placement.racks.flat_map(each => each.disks)
+      == done.flat_map(each => each.disks)
+        + rack.disks
+        + placement.racks[at + 1..].flat_map(each => each.disks)
+    prove every i, disk in rack.disks { disk == before.size + i and disk < names.size }
+    for i, disk in rack.disks {
+      invariant racks.entry_list().map(entry => (entry.key, entry.value))
+        == before.entry_list().map(entry => (entry.key, entry.value)) + homes_in(rack, names)[..i]
+      invariant racks.size == before.size + i and racks.keys() == names[..racks.size]
+
+      racks[placement.disk_names[disk]] = rack.name
+    }
   }
 
   racks
@@ -139,34 +181,6 @@ pub proof fn contests_are_the_placements_own(
 
   rows_have_the_counts(first_risk, first, limit)
   rows_have_the_counts(second_risk, second, limit)
-}
-
-proof fn rows_have_the_counts(assessment: Assessment, placement: Placement, limit: Int) {
-  require assessment.describes(placement, limit), limit >= 0
-  claim assessment.any_rack.size <= assessment.no_rack.rows.size <= limit + 1
-  claim every k in 0..limit + 1 {
-    losing(placement, false, k)
-      == if k < assessment.no_rack.rows.size {
-        assessment.no_rack.rows[k].losing.value()
-      } else {
-        0
-      }
-  } by {
-    choices.choices_at_the_ends(placement.disks_outside([]), k)
-  }
-
-  claim every k in 0..limit + 1 {
-    losing(placement, true, k)
-      == if k < assessment.any_rack.size { assessment.any_rack[k].losing.value() } else { 0 }
-  } by {
-    prove every rack in placement.racks {
-      k < assessment.any_rack.size or placement.losing(rack.disks, k) == 0
-    } by {
-      choices.choices_at_the_ends(placement.disks_outside(rack.disks), k)
-    }
-  }
-
-  prove placement.disks_outside([]).size == placement.disk_names.size
 }
 
 // Returns the side with fewer losing combinations, or none if they have as many.
