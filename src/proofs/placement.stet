@@ -1,0 +1,33 @@
+// A lemma for merging pieces.
+part of placement
+
+// The piece is added to the merged one at `index`, which may be new.
+proof fn one_more_merged(before: [Piece], after: [Piece], index: Int, done: [Piece], piece: Piece) {
+  require lose_alike(before, done), 0 <= index <= before.size, index < after.size
+  require after[index].needs == piece.needs and is_permutation(after[index].disks, piece.disks)
+  require if index == before.size {
+    after == before + [after[index]] and after[index].size.value() == piece.size.value()
+  } else {
+    after == before.with_item_at(index, after[index])
+      and after[index].needs == before[index].needs
+      and after[index].disks == before[index].disks
+      and after[index].size.value() == before[index].size.value() + piece.size.value()
+  }
+
+  claim lose_alike(after, done + [piece])
+
+  prove every outage: Outage {
+    after[index].has_too_few(outage.dead, outage.failed)
+      == piece.has_too_few(outage.dead, outage.failed)
+  }
+
+  prove every outage: Outage {
+    any_lost(after, outage.dead, outage.failed)
+      == any_lost(done + [piece], outage.dead, outage.failed)
+  }
+
+  prove every outage: Outage {
+    size_lost(after, outage.dead, outage.failed)
+      == size_lost(done + [piece], outage.dead, outage.failed)
+  }
+}
