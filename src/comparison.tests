@@ -11,30 +11,14 @@ fn verdict(first: World, second: World, limit: Size) -> Verdict {
   )
 }
 
-// The losing counts in the order that decides, so that the lesser list is the better one.
-fn ranking(world: World, limit: Size) -> List<Int> {
-  with_rack = world.tallies(world.every_rack(), limit)
-  var counts = List<Int>()
-  for failures, tally in world.tallies([none], limit) {
-    counts.push(tally.losing)
-    if with_rack.get(failures) is some(rack_tally) { counts.push(rack_tally.losing) }
-  }
-
-  counts
-}
-
 test "the verdict agrees with the model, and a higher limit keeps the winner" (
   seed: u64,
   step: u8,
 ) {
   first = model.random_world(seed)
-  var second = copy first
-  for index, edit piece in second.pieces {
-    piece.disks[0] = (piece.disks[0] + step + index) % first.rack_of.size
-  }
-
+  second = first.with_pieces_moved(Int(step))
   limit = Int(seed % 5)
-  (ours, theirs) = (ranking(first, limit), ranking(second, limit))
+  (ours, theirs) = (first.ranking(limit), second.ranking(limit))
   found = verdict(first, second, limit)
   expect (found is :tie) == (ours == theirs)
   expect (found is :win(:first, _)) == (ours < theirs)

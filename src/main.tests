@@ -1,5 +1,6 @@
 // These tests run the real main on a simulated machine.
 import server/scenarios { CommandResult, run_command, start_command, write_file }
+import ./model { Tally, World }
 
 const racks = "rack east holds e1 e2\nrack west holds w1 w2\n"
 
@@ -150,5 +151,88 @@ test "a reader that goes away ends the tool with 141" with scenarios {
     process = start_command("across")
     process.close_output()
     expect process.wait_for_exit(1m) == 141
+  })
+}
+
+// Returns the words of each row of the table that follows this title.
+fn rows_under(title: Str, report: Str) -> List<List<Text>> {
+  (_, rest) = report.cut_text("\n{title}\n")
+  (grid, _) = (rest else panic("there's no table '{title}'")).cut_text("\n\n")
+  grid.lines()[1..].map(line => line.words().map(word => Text(word)))
+}
+
+fn lowest_terms(top: Int, bottom: Int) -> Text {
+  common = top.gcd(bottom)
+  if common == bottom { "{top / common}" } else { "{top / common}/{bottom / common}" }
+}
+
+// A decimal is cut off after at least four significant digits.
+fn check_decimal(text: Str, top: Int, bottom: Int) {
+  shown = text.trim_suffix("%").trim_suffix("...").to_float() else panic("not a number")
+  exact = F64(top) / F64(bottom)
+  expect exact * 0.999 <= shown <= exact
+}
+
+fn check_table(title: Str, report: Str, tallies: [Tally]) {
+  rows = rows_under(title, report)
+  expect rows.size == tallies.size
+  for failures, tally in tallies {
+    row = rows[failures]
+    expect row[..3] == ["{failures}", "{tally.combinations}", "{tally.losing}"]
+    expect row[3] == lowest_terms(tally.losing, tally.combinations)
+    check_decimal(row[5], 100 * tally.losing, tally.combinations)
+    expect row[6] == lowest_terms(tally.amount_lost, tally.combinations)
+    check_decimal(row[row.size - 1], tally.amount_lost, tally.combinations)
+  }
+}
+
+test "every number that's printed in a table is the model's" (seed: u64) with scenarios {
+  world = model.random_world(seed)
+  limit = Int(seed % 10)
+  with_tool(() => {
+    write_file("drawn", world.map_text())
+    report = run_command("drawn -n {limit} --each-rack").stdout
+    check_table("No dead rack", report, world.tallies([none], limit))
+    check_table(
+      "Any one rack dead, and failed disks in the others",
+      report,
+      world.tallies(world.every_rack(), limit),
+    )
+    for rack in 0..world.rack_count {
+      title = "Rack r{rack} dead, and failed disks in the others"
+      check_table(title, report, world.tallies([rack], limit))
+    }
+  })
+}
+
+test "a printed comparison has the model's counts and winners" (seed: u64, step: u8)
+    with scenarios {
+  one = model.random_world(seed)
+  two = one.with_pieces_moved(Int(step))
+  limit = Int(seed % 5)
+  (ours, theirs) = (one.ranking(limit), two.ranking(limit))
+  with_tool(() => {
+    write_file("one", one.map_text())
+    write_file("two", two.map_text())
+    report = run_command("one two -n {limit}").stdout
+    rows = rows_under("Combinations that lose data", report)
+    expect rows.size == ours.size
+    for at, row in rows {
+      better = if ours[at] == theirs[at] {
+        "tie"
+      } else if ours[at] < theirs[at] {
+        "one"
+      } else {
+        "two"
+      }
+
+      expect row.last_items(3) == ["{ours[at]}", "{theirs[at]}", better]
+    }
+
+    winners = rows.map(row => row[row.size - 1]).filter(word => word != "tie")
+    expect report.contains("\nTie: ") == (ours == theirs)
+    expect report.contains("\nBetter: one, ") == (ours < theirs)
+    expect report.contains("\nBetter: two, ") == (theirs < ours)
+    expect report.contains("\nTrade-off: ") == (winners.has("one") and winners.has("two"))
   })
 }

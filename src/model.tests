@@ -78,6 +78,28 @@ pub fn World.tallies(self, dead_racks: [Int?], limit: Int) -> List<Tally> {
 
 pub fn World.every_rack(self) -> List<Int?> { List.filled_by(@rack_count, rack => some(rack)) }
 
+// The losing counts in the order that decides, so that the lesser list is the better one.
+pub fn World.ranking(self, limit: Size) -> List<Int> {
+  with_rack = @tallies(@every_rack(), limit)
+  var counts = List<Int>()
+  for failures, tally in @tallies([none], limit) {
+    counts.push(tally.losing)
+    if with_rack.get(failures) is some(rack_tally) { counts.push(rack_tally.losing) }
+  }
+
+  counts
+}
+
+// Another placement on the same disks, with each piece's first fragment somewhere else.
+pub fn World.with_pieces_moved(self, step: Int) -> World {
+  var moved = copy self
+  for index, edit piece in moved.pieces {
+    piece.disks[0] = (piece.disks[0] + step + index) % @rack_of.size
+  }
+
+  moved
+}
+
 // Small worlds that share their racks, but no disks or pieces. That makes a large world whose
 // tallies follow from those of its groups.
 pub data Site { groups: List<World> }
