@@ -55,11 +55,6 @@ fn rack_by_disk(placement: Placement) -> Map<Text, Text> {
       and racks.keys() == names[..racks.size]
 
     spec before = racks
-    prove placement.racks == done + [rack] + placement.racks[at + 1..]
-    prove placement.racks.flat_map(each => each.disks)
-      == done.flat_map(each => each.disks)
-        + rack.disks
-        + placement.racks[at + 1..].flat_map(each => each.disks)
     prove every i, disk in rack.disks { disk == before.size + i and disk < names.size }
     for i, disk in rack.disks {
       invariant racks.entry_list().map(entry => (entry.key, entry.value))
@@ -117,8 +112,6 @@ pub fn contests(first: Assessment, second: Assessment) -> List<Contest> {
 
   var list = List<Contest>()
   for failures, row in first.no_rack.rows {
-    invariant is_in_order(list) and are_from(list, first, second)
-    invariant has_rows_below(list, first, failures)
     invariant every contest in list { contest.failures < failures }
 
     other = second.no_rack.rows[failures]

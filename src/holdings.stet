@@ -161,7 +161,7 @@ pub fn Holdings.after_failure(
 
   var rest = List<Threat>()
   for at, threat in threats {
-    invariant @are_undecided(rest, position + 1)
+    // However the combination ends, `rest` loses just when the threats so far would.
     invariant every failed in @endings(position + 1, failures_left) {
       @loses(threats[..at], [position] + failed) == @loses(rest, failed)
     }

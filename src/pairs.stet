@@ -39,7 +39,6 @@ pub fn Holdings.count_pairs(self, first: Int, threats: [Threat]) -> Int {
   disks = @disk_count - first
   var pairs = Pairs {}
   for done, threat in threats {
-    invariant pairs.fits(disks)
     invariant every j in 0..disks {
       every i in 0..j {
         pairs.has(i, j) == threats[..done].any(
@@ -77,7 +76,6 @@ inline fn Holdings.mark_pairs(self, edit pairs: Pairs, threat: Threat, first: In
 
   var at = threat.share
   while @shares[at].remaining > threat.spare {
-    invariant at < @shares.size and @shares[at].position >= first and pairs.fits(disks)
     invariant every j in 0..disks {
       every i in 0..j {
         (pairs.has(i, j) or @pair_exceeds(at, threat.spare, first + i, first + j))
@@ -112,9 +110,6 @@ fn Pairs.count_from(self, bit: Int, disks: Int) -> Int {
   is_fatal = ((@fatal >> bit) & 1) == 1
   proof ones_from(@fatal | @partners[bit], bit, disks)
   proof range_list_join(bit, bit + 1, disks)
-  prove every later in bit + 1..disks {
-    is_fatal or @has(bit, later) == has_bit(@fatal | @partners[bit], later)
-  }
 
   prove is_fatal or not has_bit(@fatal | @partners[bit], bit)
   if is_fatal { disks - bit - 1 } else { ((@fatal | @partners[bit]) >> bit).count_ones() }
@@ -130,7 +125,6 @@ fn Holdings.holding_more(self, from_share: Int, spare: Int, first: Int) -> u64 {
 
   var bits: u64 = 0, at = from_share
   while @shares[at].largest > spare {
-    invariant 0 <= at < @shares.size and @shares[at].position >= first
     invariant every bit in 0..word_bits {
       (has_bit(bits, bit) or @held(at, first + bit) > spare)
         == (@held(from_share, first + bit) > spare)

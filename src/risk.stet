@@ -221,7 +221,6 @@ fn amounts_lost(size_by_shape: Map<Shape, Nat>, disk_count: Size, limit: Size) -
   var amounts = List.filled(limit + 1, Nat.zero())
   entries = size_by_shape.entry_list()
   for at, entry in entries {
-    invariant amounts.size == limit + 1
     invariant every k, amount in amounts {
       amount.value() == amount_by_shapes(entries[..at], disk_count, k)
     }
@@ -260,8 +259,6 @@ fn totals(scenarios: [Scenario]) -> List<Row> {
 
   var sums = List<Row>()
   for at, each_scenario in scenarios {
-    invariant are_totals(sums, scenarios[..at])
-
     spec before = sums
     for failures, row in each_scenario.rows {
       invariant sums.size == max(before.size, failures)

@@ -36,7 +36,6 @@ pub fn Shape.of(exposure: Exposure) -> Shape {
   runs = tally(exposure.disks)
   shape = Shape { fragments: runs.map(run => run.count).sorted(), spare: exposure.spare }
   spec named = runs.map(run => run.item)
-  proof choices.distinct_items(named)
   prove named.map(disk => occurrences(exposure.disks, disk)) == runs.map(run => run.count)
   prove every disks: List<Disk> {
     if has_no_repeats(disks) and counting.are_on([exposure], disks) {
@@ -66,9 +65,6 @@ pub fn Shape.count_losing(self, disk_count: Size, limit: Size) -> List<Nat> {
   example = Exposure { disks, spare: @spare }
   spec named = range_list(0, @fragments.size)
   proof {
-    choices.range_has_no_repeats(0, @fragments.size)
-    choices.range_has_no_repeats(0, disk_count)
-    prove named.map(disk => occurrences(example.disks, disk)) == @fragments
     same_shape_same_counts(self, example, named, range_list(0, disk_count))
   }
 

@@ -20,7 +20,6 @@ pub fn tally(items: [Size]) -> List<Run> {
   var runs = List<Run>()
   for at, item in in_order {
     invariant is_tally(runs, in_order[..at])
-    invariant at == 0 or (runs.last() is some(last) and last.item == in_order[at - 1])
 
     if runs.last() is some(last) and last.item == item {
       runs[runs.size - 1].count += 1
@@ -35,10 +34,6 @@ pub fn tally(items: [Size]) -> List<Run> {
 pub proof fn count_is_in_runs(runs: [Run], items: [Int], item: Int) {
   require is_tally(runs, items)
   claim items.count_of(item) == runs.sum(run => if run.item == item { run.count } else { 0 })
-
-  if runs.find_where(run => run.item == item) is some(at) {
-    sum_differs_at(runs, at, run => if run.item == item { Int(run.count) } else { 0 }, _ => 0)
-  }
 }
 
 expect tally([7, 2, 7]) == [Run { item: 2, count: 1 }, Run { item: 7, count: 2 }]

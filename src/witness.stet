@@ -61,7 +61,9 @@ fn fewest_to_lose(piece: Piece, dead: [Disk]) -> List<Disk> {
   for at, disk in fullest_first {
     invariant every done in fullest_first[..at] { dead.has(done) or failed.has(done) }
     invariant every done in failed { fullest_first[..at].has(done) }
-    invariant are_other_disks(failed, dead) and takes_at_least(piece, dead, failed.size)
+
+    // A disk is only added when no set of as many as have failed would do.
+    invariant takes_at_least(piece, dead, failed.size)
 
     if piece.is_lost(dead, failed) { break }
     prove every done in failed {

@@ -72,10 +72,7 @@ proof fn reorder_chosen(items: [Int], k: Int, a: [Int], b: [Int], passes: fn([In
   decreases items.size
   claim ways(items, k, a, passes) == ways(items, k, b, passes)
 
-  if items.is_empty() {
-    two = TwoLists { first: a, second: b }
-    prove passes(two.first) == passes(two.second)
-  } else {
+  if not items.is_empty() {
     reorder_chosen(items[1..], k - 1, a + [items[0]], b + [items[0]], passes)
     reorder_chosen(items[1..], k, a, b, passes)
   }
@@ -91,7 +88,6 @@ proof fn ways_by_item(items: [Int], at: Int, k: Int, chosen: [Int], passes: fn([
 
   if at > 0 {
     (first, item, rest) = (items[0], items[at], items[1..].without(at - 1))
-    prove items.without(at)[1..] == rest
     ways_by_item(items[1..], at - 1, k - 1, chosen + [first], passes)
     ways_by_item(items[1..], at - 1, k, chosen, passes)
     reorder_chosen(rest, k - 2, chosen + [first] + [item], chosen + [item] + [first], passes)
@@ -105,7 +101,6 @@ proof fn reorder_items(a: [Int], b: [Int], k: Int, chosen: [Int], passes: fn([In
 
   if not a.is_empty() {
     at = b.find(a[0]) else never
-    permutation_without(a[1..], b, at)
     ways_by_item(b, at, k, chosen, passes)
     reorder_items(a[1..], b.without(at), k - 1, chosen + [a[0]], passes)
     reorder_items(a[1..], b.without(at), k, chosen, passes)
@@ -130,8 +125,6 @@ pub proof fn sums_in_any_order(a: [Int], b: [Int], k: Int, limit: Int) {
 
   prove every two: TwoLists {
     if is_permutation(two.first, two.second) { two.first.sum() == two.second.sum() }
-  } by {
-    permutation_sum(two.first, two.second, item => item)
   }
 
   count_in_any_order(a, b, k, choice => choice.sum() > limit)

@@ -25,6 +25,4 @@ proof fn rows_have_the_counts(assessment: Assessment, placement: Placement, limi
       choices.choices_at_the_ends(placement.disks_outside(rack.disks), k)
     }
   }
-
-  prove placement.disks_outside([]).size == placement.disk_names.size
 }

@@ -68,11 +68,6 @@ proof fn loses_alike(
     stored.damage(threats[i].share, failed) == exposure.disks.count(disk => disks.has(disk))
   } by {
     choices.count_by_members(exposure.disks, disks)
-    sum_same(
-      failed,
-      p => stored.held(threats[i].share, p),
-      p => occurrences(exposure.disks, disk_at(order, p)),
-    )
   }
 }
 

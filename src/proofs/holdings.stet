@@ -33,11 +33,9 @@ proof fn damage_is_bounded(holdings: Holdings, at: Int, failed: [Int]) {
     held_is_bounded(holdings, at, position)
   }
 
-  sum_bounds(failed, position => holdings.held(at, position), 0, share.largest)
   if share.fragments > 0 {
     damage_by_share(holdings, at, failed)
     damage_is_bounded(holdings, at + 1, failed)
-    prove failed.count_of(share.position) <= 1
   }
 }
 
@@ -179,10 +177,6 @@ pub proof fn losing_by_first(holdings: Holdings, first: Int, threats: [Threat], 
     == holdings.endings(first + 1, failures - 1)
         .count(rest => holdings.loses(threats, [first] + rest))
       + holdings.losing(first + 1, threats, failures)
-
-  disks = range_list(first, holdings.disk_count)
-  prove disks[1..] == range_list(first + 1, holdings.disk_count)
-  choices.count_by_first(disks, failures, failed => holdings.loses(threats, failed))
 }
 
 // Nothing is lost if no more disks fail, and there's no way to fail more disks than are left.

@@ -25,17 +25,11 @@ proof fn held_by_share(holdings: Holdings, at: Int, first: Int) {
   }
 }
 
-proof fn halving_drops_a_bit(word: u64) {
-  claim word.count_ones() == Int(word & 1) + (word >> 1).count_ones() by bits
-}
-
 proof fn ones_from(word: u64, from: Int, end: Int) {
   require 0 <= from < end <= word_bits, every bit in end..word_bits { not has_bit(word, bit) }
   decreases end - from
   claim (word >> from).count_ones() == range_list(from, end).count(bit => has_bit(word, bit))
 
-  halving_drops_a_bit(word >> from)
-  range_list_join(from, from + 1, end)
   if from + 1 < end {
     ones_from(word, from + 1, end)
     prove (word >> from) >> 1 == word >> (from + 1) by bits
@@ -70,10 +64,5 @@ proof fn losing_pairs_from(
     == range_list(bit + 1, disks).map(later => [first + later])
   prove every later in bit + 1..disks {
     pairs.has(bit, later) == holdings.loses(threats, [first + bit] + [first + later])
-  } by {
-    prove every each in threats {
-      holdings.damage(each.share, [first + bit] + [first + later])
-        == holdings.held(each.share, first + bit) + holdings.held(each.share, first + later)
-    }
   }
 }

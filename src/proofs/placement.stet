@@ -15,19 +15,4 @@ proof fn one_more_merged(before: [Piece], after: [Piece], index: Int, done: [Pie
   }
 
   claim lose_alike(after, done + [piece])
-
-  prove every outage: Outage {
-    after[index].has_too_few(outage.dead, outage.failed)
-      == piece.has_too_few(outage.dead, outage.failed)
-  }
-
-  prove every outage: Outage {
-    any_lost(after, outage.dead, outage.failed)
-      == any_lost(done + [piece], outage.dead, outage.failed)
-  }
-
-  prove every outage: Outage {
-    size_lost(after, outage.dead, outage.failed)
-      == size_lost(done + [piece], outage.dead, outage.failed)
-  }
 }

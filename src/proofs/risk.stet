@@ -8,9 +8,6 @@ proof fn disks_outside_differ(placement: Placement, dead: [Int]) {
   }
 
   choices.range_has_no_repeats(0, placement.disk_names.size)
-  prove every disk in 0..placement.disk_names.size {
-    range_list(0, placement.disk_names.size)[disk] == disk
-  }
 }
 
 spec fn times_lost(piece: Piece, dead: [Int], disks: [Int], k: Int) -> Int {
@@ -29,14 +26,6 @@ proof fn amounts_add_up(pieces: [Piece], dead: [Int], disks: [Int], k: Int) {
   claim choices(disks, k).sum(failed => size_lost(pieces, dead, failed))
     == amount_by_pieces(pieces, dead, disks, k)
 
-  prove every piece in pieces {
-    piece.size.value() * times_lost(piece, dead, disks, k)
-      == choices(disks, k)
-        .sum(failed => if piece.has_too_few(dead, failed) { piece.size.value() } else { 0 })
-  } by {
-    size_times_count(piece, dead, choices(disks, k))
-  }
-
   sum_by_rows_or_columns(
     choices(disks, k),
     pieces,
@@ -44,14 +33,6 @@ proof fn amounts_add_up(pieces: [Piece], dead: [Int], disks: [Int], k: Int) {
     failed => size_lost(pieces, dead, failed),
     piece => piece.size.value() * times_lost(piece, dead, disks, k),
   )
-}
-
-proof fn size_times_count(piece: Piece, dead: [Int], sets: [List<Int>]) {
-  decreases sets.size
-  claim piece.size.value() * sets.count(failed => piece.has_too_few(dead, failed))
-    == sets.sum(failed => if piece.has_too_few(dead, failed) { piece.size.value() } else { 0 })
-
-  if not sets.is_empty() { size_times_count(piece, dead, sets[..sets.size - 1]) }
 }
 
 proof fn always_lost(piece: Piece, dead: [Int], disks: [Int], k: Int) {
@@ -126,13 +107,6 @@ proof fn merged_rows_are_the_same(
   prove every k in 0..rows.size {
     merged.losing(dead, k) == placement.losing(dead, k)
       and merged.amount_lost(dead, k) == placement.amount_lost(dead, k)
-  } by {
-    prove every failed in placement.combinations(dead, k) {
-      any_lost(merged.pieces, dead, failed) == any_lost(placement.pieces, dead, failed)
-        and size_lost(merged.pieces, dead, failed) == size_lost(placement.pieces, dead, failed)
-    } by {
-      name_outage(Outage { dead, failed })
-    }
   }
 }
 
@@ -194,7 +168,6 @@ proof fn totals_are_over_racks(
 
   claim are_rack_totals(sums, placement, limit)
 
-  prove sums.size <= limit + 1
   prove every k in 0..sums.size {
     total_at(scenarios, k) == Numbers {
       combinations: racks.sum(rack => placement.combinations(rack.disks, k).size),

@@ -9,8 +9,6 @@ proof fn same_shape_same_counts(shape: Shape, exposure: Exposure, named: [Int], 
   claim shape.counts_like(exposure, disks)
 
   others = disks.filter(disk => not named.has(disk))
-  permutation_partition(disks, disk => named.has(disk), disk => not named.has(disk))
-  choices.same_members(disks.filter(disk => named.has(disk)), named)
   prove is_permutation(disks, named + others)
   permutation_map(disks, named + others, disk => occurrences(exposure.disks, disk))
   prove (named + others).map(disk => occurrences(exposure.disks, disk))
@@ -22,12 +20,6 @@ proof fn same_shape_same_counts(shape: Shape, exposure: Exposure, named: [Int], 
     shape.fragments,
     range_list(named.size, disks.size).map(_ => 0),
   )
-  permutation_transitive(
-    held,
-    (named + others).map(disk => occurrences(exposure.disks, disk)),
-    padded(shape.fragments, disks.size),
-  )
-  prove is_permutation(held, padded(shape.fragments, disks.size))
   prove every k in 0..=disks.size {
     shape.losing(disks.size, k) == counting.losing([exposure], disks, k)
   } by {

@@ -16,13 +16,8 @@ proof fn fullest_do_most_harm(piece: Piece, dead: [Int], fullest: [Int], bar: In
     if has_no_repeats(other) and other.size <= fullest.size { not piece.has_too_few(dead, other) }
   } by {
     harm_of(piece, dead, fullest)
-    harm_of(piece, dead, other)
-    prove every disk in other {
-      fullest.has(disk) or live_fragments(piece, dead, disk) <= bar
-    }
 
     exchange(fullest, other, bar, disk => live_fragments(piece, dead, disk))
-    prove bar * other.size <= bar * fullest.size
   }
 }
 
@@ -44,25 +39,18 @@ proof fn harm_of(piece: Piece, dead: [Int], failed: [Int]) {
     == live.size - live.count(disk => failed.has(disk))
 }
 
+// Swapping some of the fullest disks for others, or leaving some out, gains nothing.
 proof fn exchange(fullest: [Int], other: [Int], bar: Int, held: fn(Int) -> Int) {
   require has_no_repeats(other), every disk in fullest { held(disk) >= bar }
   require every disk in other { fullest.has(disk) or held(disk) <= bar }
   decreases other.size
   claim other.sum(held) - bar * other.size <= fullest.sum(held) - bar * fullest.size
 
-  if other.is_empty() {
-    at_least_the_bar(fullest, bar, held)
-  } else {
-    choices.no_repeats_without(other, 0)
+  if not other.is_empty() {
     if fullest.find(other[0]) is some(at) {
       exchange(fullest.without(at), other[1..], bar, held)
     } else {
       exchange(fullest, other[1..], bar, held)
     }
   }
-}
-
-proof fn at_least_the_bar(disks: [Int], bar: Int, held: fn(Int) -> Int) {
-  require every disk in disks { held(disk) >= bar }
-  claim disks.sum(held) >= bar * disks.size
 }
