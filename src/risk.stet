@@ -19,9 +19,15 @@ pub data Row {
   amount_lost: Nat,  // the size of what each one loses, added up over all of them
 }
 
-pub fn Row.chance(self) -> Fraction { Fraction { numerator: @losing, denominator: @combinations } }
+pub fn Row.chance(self) -> Fraction {
+  claim result.numerator == @losing and result.denominator == @combinations
+
+  Fraction { numerator: @losing, denominator: @combinations }
+}
 
 pub fn Row.expected_loss(self) -> Fraction {
+  claim result.numerator == @amount_lost and result.denominator == @combinations
+
   Fraction { numerator: @amount_lost, denominator: @combinations }
 }
 
