@@ -21,6 +21,7 @@
 5. A tie is declared exactly when all the counts are equal. A placement that's nowhere better never
    wins, and the order of the two files doesn't matter.
 6. A map with a mistake in it is refused, and never reported as safe.
+7. Each disk is in exactly one rack, and every piece is on the racks' disks.
 
 ## Other rules
 - There's at most one warning for no dead rack, and one for each rack. It gives a smallest set of

@@ -58,19 +58,47 @@ times as much. Scattered at random on 48 disks, 4,096 pieces of 8+3 take 0.1 s u
 
 ## How sure it is
 
-**Proved**
-- A piece is lost exactly when fewer of its copies or fragments remain than it needs. What's passed
-  on for counting, once a dead rack is taken out of a piece, follows the same rule.
-- The disks found for a warning are all different, hold data and are outside the dead rack. With that
-  rack they lose at least one piece, and the pieces found are exactly those that they lose.
-- Given the rows of a comparison, the verdict is a tie exactly when the counts are equal in every
-  row. Otherwise the first row that differs decides, for the lower count. A placement that's nowhere
-  better never wins, and swapping the two columns swaps the winner.
+**Proved,** for maps of any size and any limit, on runs that finish:
+- **Reading.** A map that's accepted has just the racks and pieces that its lines declare, with their
+  names, sizes, needs and disks. Every other line is blank or a comment. It has a piece, no name is
+  declared twice, each disk is in exactly one rack, and every piece is on those disks. Cutting the
+  file into lines, and that a right map is accepted, are only tested.
+- **Losing a piece.** A piece is lost exactly when fewer of its copies or fragments remain than it
+  needs.
+- **Counts and amounts.** With no dead rack and with each one, there's a row for every number of
+  failed disks up to the limit, or until the disks run out. Its combinations, losing count and amount
+  lost are what trying every set of that many disks would give, so a set that destroys several pieces
+  counts once. The rows of "any one rack" are the sums over the racks. This covers all the shortcuts:
+  merged pieces, shapes, the search's order, its remembered counts and its counting by bits.
+- **Warnings.** A warning's disks are all different, hold data and are outside the dead rack. With
+  that rack they lose at least one piece, and the pieces found are exactly those that they lose. No
+  fewer disks lose anything. There's no warning just when no set within the limit loses anything.
+- **Decimals.** A decimal or a percentage has the true digits, cut off and not rounded, and ends in
+  "..." just if some were cut. So a risk never reads as 0%, and less than a certainty never as 100%.
+- **Comparing.** The rows that are compared are the two files' own counts, in order, and leave out no
+  kind of failure that could lose anything. It's a tie exactly when all the counts within the limit
+  are equal. Otherwise the first row that differs decides, for the lower count. A placement that's
+  nowhere better never wins, and swapping the two columns swaps the winner. The test for whether two
+  maps can be compared passes just if they have the same disks in the same racks.
 
-**Checked on every run:** a warning has as many disks as the first row that counts a loss, and
-there's no warning only if no row counts one.
+The proofs stop where these results are handed to src/report.stet. They take the claims of Stet's
+standard library and its big numbers as given, and don't say that a run finishes without a panic, or
+how soon. What a combination is, is defined in src/choices.stet, and what it loses in
+src/placement.stet. The longer lemmas are in src/proofs/.
 
-**Only tested:** the counts and the expected amounts, putting a comparison's rows in order, and the
-names printed in warnings, all against a model that tries every combination on small random maps.
-Reading maps, writing fractions and the rest of the report's wording are tested too, and
-test/large.sh checks known counts on 48 and 60 disks.
+**Checked on every run**
+- A fraction keeps its value when it's reduced. The proof of that rests on a check that the common
+  factor divides both numbers.
+- A warning has as many disks as the first row that counts a loss. The two are found in unrelated
+  ways.
+
+**Only tested**
+- What's printed. On small random maps, every number in the tables, the names in the warnings, the
+  comparison's rows and the winner are compared with a model that tries every combination. The rest
+  of the wording, the options and the exit codes are tested by examples.
+- That fractions are in lowest terms, and how many digits a decimal has.
+- That a control character, a lone CR or a pair of mismatched maps is refused, and the messages for
+  mistakes.
+- That a higher limit never changes a winner.
+- That large maps get an answer. Tests compare every row of random sites of 60 to 110 disks with a
+  second model, and test/large.sh checks known counts on 48, 60 and 100 disks.
