@@ -60,9 +60,9 @@ times as much. Scattered at random on 48 disks, 4,096 pieces of 8+3 take 0.1 s u
 
 **Proved,** for maps of any size and any limit, on runs that finish:
 - **Reading.** A map that's accepted has just the racks and pieces that its lines declare, with their
-  names, sizes, needs and disks. Every other line is blank or a comment. It has a piece, no name is
-  declared twice, each disk is in exactly one rack, and every piece is on those disks. Cutting the
-  file into lines, and that a right map is accepted, are only tested.
+  names, sizes, needs and disks. Every other line is blank or a comment. It has a piece, no rack,
+  disk or piece is declared twice, each disk is in exactly one rack, and every piece is on those
+  disks. Cutting the file into lines, and that a right map is accepted, are only tested.
 - **Losing a piece.** A piece is lost exactly when fewer of its copies or fragments remain than it
   needs.
 - **Counts and amounts.** With no dead rack and with each one, there's a row for every number of
