@@ -35,6 +35,7 @@ fn complaint(lines: Str) -> Text {
 }
 
 const bad_break = "3: the line has a CR with no LF after it"
+const bad_control = "3: the line has a control character"
 const bad_piece = "3: expected 'piece NAME size NUMBER needs NUMBER on DISK...'"
 const bad_size = "3: the size must be a whole number, with no sign or unit"
 const bad_needs = "3: 'needs' must be from 1 to 2, the number of copies or fragments listed"
@@ -47,7 +48,7 @@ test complaint {
   "rack east holds e3"                  => "3: rack east is declared twice"
   "rack north holds e1"                 => "3: disk e1 is declared twice"
   "rack north holds n1 n1"              => "3: disk n1 is declared twice"
-  "rack north holds n\u{1b}[2J"         => "3: the line has a control character"
+  "rack north holds n\u{1b}[2J"         => bad_control
   "# old\rpiece a size 1 needs 1 on e1" => bad_break
   "rack n holds n1\rrack s holds s1"    => bad_break
   "piece a size 1 needs 1 on e1\r"      => "accepted"
@@ -61,6 +62,13 @@ test complaint {
   "piece a size 1 needs 1 on e1 e9"     => "3: no rack holds disk e9"
   "piece a size 1 needs 1 on e1\npiece a size 1 needs 1 on e2" => "4: piece a is declared twice"
   "piece a size 0 needs 2 on e1 e2"     => "accepted"
+}
+
+test "a line break that isn't LF can't hide a piece or join two racks" {
+  pieces = "piece a size 1 needs 1 on e1 w1 # old\u{2028}piece b size 1 needs 1 on e1"
+  expect complaint(pieces) == bad_control
+  expect complaint("rack n holds n1\u{c}rack s holds s1\npiece a size 1 needs 1 on n1")
+    == bad_control
 }
 
 test "a damaged map is refused, or still has each disk in one rack" (position: u8, byte: u8?) {
