@@ -54,6 +54,11 @@ pub fn parse(text: Str) -> Placement {
     declare_pieces(lines_of(text), result.pieces, result.disk_names)
   }
 
+  // Nor does any line have a second one inside it.
+  claim if succeeds {
+    every source in lines_of(text) { is_one_line(source) }
+  }
+
   // It has some data, and declares no rack or piece twice.
   claim if succeeds { not result.pieces.is_empty() }
   claim if succeeds { result.racks.all_distinct(rack => rack.name) }
@@ -65,7 +70,7 @@ pub fn parse(text: Str) -> Placement {
   // Racks are read first, so that a piece may come before its disks.
   for index, source in lines {
     invariant reader.is_sound() and reader.pieces.is_empty()
-    invariant every done in lines[..index] { is_understood(done) }
+    invariant every done in lines[..index] { is_understood(done) and is_one_line(done) }
     invariant declare_racks(lines[..index], reader.rack_list(), reader.disk_names())
 
     proof one_more_line(lines, index, "rack")
@@ -96,7 +101,7 @@ pub fn parse(text: Str) -> Placement {
 
 // Returns the words before any comment.
 fn split_line(number: Int, source: Str) -> Line {
-  claim if succeeds { result.words == statement(source) }
+  claim if succeeds { result.words == statement(source) and is_one_line(source) }
 
   // An editor may show a lone CR as a line break, and what follows would join a rack or a comment.
   if source.trim().has('\r') {

@@ -1,4 +1,5 @@
 import random
+import unicode
 import ./model
 
 const racks = "rack east holds e1 e2\nrack west holds w1\n"
@@ -69,6 +70,20 @@ test "a line break that isn't LF can't hide a piece or join two racks" {
   expect complaint(pieces) == bad_control
   expect complaint("rack n holds n1\u{c}rack s holds s1\npiece a size 1 needs 1 on n1")
     == bad_control
+}
+
+test "a control character is refused anywhere, and any other may be in a comment" {
+  for code in (List.filled_by(0x100, i => i) + List.filled_by(0x100, i => 0x2000 + i)) {
+    char = Char.of(u32(code)) else panic("these are all characters")
+    if char is '\t' | '\n' { continue }
+    is_refused = unicode.category(char).label is "Cc" | "Zl" | "Zp"
+    piece = "piece a size 1 needs 1 on e1"
+    expect (complaint("{piece} # x{char}y") == "accepted") == not is_refused
+    if is_refused {
+      expect complaint("piece a{char}b size 1 needs 1 on e1") != "accepted"
+      expect complaint("rack n holds n1{char}n2\n{piece}") != "accepted"
+    }
+  }
 }
 
 test "a damaged map is refused, or still has each disk in one rack" (position: u8, byte: u8?) {

@@ -53,6 +53,11 @@ spec fn is_understood(source: [u8]) -> Bool {
   words.is_empty() or words[0] == "rack" or words[0] == "piece"
 }
 
+// No editor shows it as two lines, since it has none of Unicode's line breaks between its ends.
+spec fn is_one_line(source: Str) -> Bool {
+  source.trim().chars.all(char => char is not '\n'..='\r' | '\u{85}' | '\u{2028}' | '\u{2029}')
+}
+
 proof fn one_more_line(lines: [Str], index: Int, keyword: Str) {
   spec words = statement(lines[index])
 
