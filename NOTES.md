@@ -32,7 +32,8 @@
   whichever is later. It ends in "..." if digits were cut.
 - Lines of a map may come in any order. A name is any word with no control characters, and its case
   matters. A word that starts with `#` begins a comment.
-- A line ends with LF or CR LF. A lone CR in the middle of one is refused, even in a comment.
+- A line ends with LF or CR LF. Any other line break or control character in the middle of one,
+  apart from a tab, is refused, even in a comment.
 - A map is refused if it has no pieces, an empty rack, a rack, disk or piece that's declared twice, a
   piece on an unknown disk, or a piece that needs none or more than it has.
 - A disk that holds nothing can still fail, and so counts in the combinations. Losing a piece of size

@@ -99,13 +99,24 @@ pub fn parse(text: Str) -> Placement {
   Placement(reader.disks.keys(), reader.racks.values(), reader.pieces.values())
 }
 
+const has_control = "the line has a control character"
+
+// This leaves out the tab, and includes Unicode's separators of lines and paragraphs.
+fn is_control(char: Char) -> Bool {
+  char != '\t' and char is '\u{0}'..='\u{1f}' | '\u{7f}'..='\u{9f}' | '\u{2028}' | '\u{2029}'
+}
+
 // Returns the words before any comment.
 fn split_line(number: Int, source: Str) -> Line {
   claim if succeeds { result.words == statement(source) and is_one_line(source) }
 
-  // An editor may show a lone CR as a line break, and what follows would join a rack or a comment.
+  // An editor may show these as line breaks, and what follows would join a rack or a comment.
   if source.trim().has('\r') {
     fail Mistake { line: number, message: "the line has a CR with no LF after it" }
+  }
+
+  if source.trim().chars.any(char => is_control(char)) {
+    fail Mistake { line: number, message: has_control }
   }
 
   var words = List<Str>()
@@ -115,7 +126,7 @@ fn split_line(number: Int, source: Str) -> Line {
 
     if word.starts_with("#") { break }
     if word.chars.any(char => char.is_unsafe_to_print()) {
-      fail Mistake { line: number, message: "the line has a control character" }
+      fail Mistake { line: number, message: has_control }
     }
 
     words.push(word)
