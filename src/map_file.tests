@@ -86,6 +86,14 @@ test "a control character is refused anywhere, and any other may be in a comment
   }
 }
 
+// `cat` does this to a file whose last line has no line ending.
+test "a line that has run into a rack's isn't read as more disks" {
+  two_racks = "rack n holds n1 n2rack s holds s1\npiece a size 1 needs 1 on n1 s1"
+  expect complaint(two_racks) == "3: 'holds' can't name a disk: is a line break missing?"
+  rack_and_piece = "rack n holds n1piece a size 5 needs 1 on n1\npiece b size 1 needs 1 on e1 w1"
+  expect complaint(rack_and_piece) == "3: 'needs' can't name a disk: is a line break missing?"
+}
+
 test "a damaged map is refused, or still has each disk in one rack" (position: u8, byte: u8?) {
   var bytes = copy "{racks}piece a size 10 needs 2 on e1 e2 w1 # note\n".bytes
   index = Int(position) % bytes.size
