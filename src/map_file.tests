@@ -94,6 +94,17 @@ test "a line that has run into a rack's isn't read as more disks" {
   expect complaint(rack_and_piece) == "3: 'needs' can't name a disk: is a line break missing?"
 }
 
+test "a map that has lost any one of its line breaks is refused" (seed: u64) {
+  var rng = random.new(seed)
+  text = model.random_world(seed).map_text()
+  var lines = text.lines()
+  rng.shuffle(edit lines)
+  glue = each("", " ")
+  for at in 1..lines.size {
+    expect parse(lines[..at].join("\n") + glue + lines[at..].join("\n")) fails Mistake { .. }
+  }
+}
+
 test "a damaged map is refused, or still has each disk in one rack" (position: u8, byte: u8?) {
   var bytes = copy "{racks}piece a size 10 needs 2 on e1 e2 w1 # note\n".bytes
   index = Int(position) % bytes.size
