@@ -32,6 +32,7 @@
   whichever is later. It ends in "..." if digits were cut.
 - Lines of a map may come in any order. A name is any word with no control characters, and its case
   matters. A word that starts with `#` begins a comment.
+- No disk may be named `holds` or `needs`, so that a line that has run into a rack's is refused.
 - A line ends with LF or CR LF. Any other line break or control character in the middle of one,
   apart from a tab, is refused, even in a comment.
 - A map is refused if it has no pieces, an empty rack, a rack, disk or piece that's declared twice, a

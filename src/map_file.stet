@@ -159,6 +159,11 @@ fn Reader.add_rack(edit self, line: Line) {
     invariant is_numbered(@disks) and @disks.size == old @disks.size + disks.size
     invariant disks == range_list(old @disks.size, @disks.size)
 
+    // Every rack's or piece's line has one of these words, so it can't pass for more disks.
+    if disk_name is "holds" | "needs" {
+      fail line.mistake("'{disk_name}' can't name a disk: is a line break missing?")
+    }
+
     if @disks.has(disk_name) { fail line.mistake("disk {disk_name} is declared twice") }
     disk = @disks.size
     @disks[disk_name] = disk
