@@ -105,6 +105,14 @@ test "a map that has lost any one of its line breaks is refused" (seed: u64) {
   }
 }
 
+test "a character that can't be seen doesn't make a new rack or disk" {
+  piece = "\npiece a size 1 needs 1 on e1"
+  unseen = "3: a name has a space or an invisible character"
+  expect complaint("rack east\u{200b} holds e3{piece}") == "{unseen}, U+200B"
+  expect complaint("rack north holds e1\u{feff}{piece}") == "{unseen}, U+FEFF"
+  expect complaint("rack north holds n1\u{a0}# the old shelf{piece}") == "{unseen}, U+00A0"
+}
+
 test "a damaged map is refused, or still has each disk in one rack" (position: u8, byte: u8?) {
   var bytes = copy "{racks}piece a size 10 needs 2 on e1 e2 w1 # note\n".bytes
   index = Int(position) % bytes.size
