@@ -113,6 +113,24 @@ test "a character that can't be seen doesn't make a new rack or disk" {
   expect complaint("rack north holds n1\u{a0}# the old shelf{piece}") == "{unseen}, U+00A0"
 }
 
+test "no character that Unicode calls a space or invisible can be in a rack's or disk's name" {
+  property = each("White_Space", "Default_Ignorable_Code_Point")
+  ranges = unicode.property_ranges(property) else panic("Unicode has that property")
+  for range in ranges.chunks(2) {
+    for code in max(range[0], 0x80)..=range[1] {
+      char = Char.of(u32(code)) else panic("these are all characters")
+      for line in ["rack n{char} holds n1", "rack n holds {char}n1", "rack n holds n1 n{char}2"] {
+        expect complaint("{line}\npiece a size 1 needs 1 on e1").starts_with("3: ")
+      }
+    }
+  }
+}
+
+test "names may be in any script, and a piece's may have unusual spaces" {
+  map = "rack Zürich holds 磁盘1 диск2\npiece 9.41\u{202f}AM.png size 1 needs 1 on 磁盘1 диск2"
+  expect complaint(map) == "accepted"
+}
+
 test "a damaged map is refused, or still has each disk in one rack" (position: u8, byte: u8?) {
   var bytes = copy "{racks}piece a size 10 needs 2 on e1 e2 w1 # note\n".bytes
   index = Int(position) % bytes.size
