@@ -32,6 +32,8 @@
   whichever is later. It ends in "..." if digits were cut.
 - Lines of a map may come in any order. A name is any word with no control characters, and its case
   matters. A word that starts with `#` begins a comment.
+- A rack's or disk's name can't have a Unicode space or an invisible character, such as a no-break
+  space or a zero-width joiner. A piece's can.
 - No disk may be named `holds` or `needs`, so that a line that has run into a rack's is refused.
 - A line ends with LF or CR LF. Any other line break or control character in the middle of one,
   apart from a tab, is refused, even in a comment.

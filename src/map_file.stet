@@ -3,6 +3,7 @@
 //     rack east holds e1 e2
 //     piece photos size 500 needs 1 on e1 e2  # a comment
 import big { Nat }
+import unicode
 import ./placement { Disk, Piece, Placement, Rack, are_on_real_disks, has_each_disk_once }
 
 part map_grammar
@@ -137,6 +138,18 @@ fn split_line(number: Int, source: Str) -> Line {
 
 fn Line.mistake(self, message: Str) -> Mistake { Mistake { line: @number, message } }
 
+// A character that can't be seen would let one rack or disk pass for two, or two for one.
+fn Line.check_names_are_visible(self) {
+  for word in @words {
+    for char in word.chars {
+      if char.is_space() or unicode.is_default_ignorable(char) {
+        code = Int(char).hex(4).upper_ascii()
+        fail @mistake("a name has a space or an invisible character, U+{code}")
+      }
+    }
+  }
+}
+
 fn Reader.add_rack(edit self, line: Line) {
   proved require @is_sound()
   claim if succeeds {
@@ -151,6 +164,7 @@ fn Reader.add_rack(edit self, line: Line) {
 
   ["rack", name, "holds", _, ..] =
     line.words else fail line.mistake("expected 'rack NAME holds DISK...'")
+  line.check_names_are_visible()
   if @racks.has(name) { fail line.mistake("rack {name} is declared twice") }
 
   var disks = List<Disk>()
