@@ -28,6 +28,14 @@ const lost_output: u8 = 3
 fn name_of(file: cli.File) -> Text { printf.replace_control_chars(file.text()) }
 
 fn load(file: cli.File) -> Placement {
+  // The placement is read from this file, and from all of it.
+  claim if succeeds {
+    any io.read_text(path, _) returned contents {
+      path == file.path()
+        and any map_file.parse(source) returned parsed { source == contents and result == parsed }
+    }
+  }
+
   text = io.read_text(file.path()) catch e {
     fail Failure { exit_code: unreadable_map, message: "{e.unquoted()}" }
   }

@@ -37,27 +37,21 @@ spec fn is_numbered(disks: Map<Text, Disk>) -> Bool {
   every at, entry in disks.entry_list() { entry.value == at }
 }
 
-const byte_order_mark = "\u{feff}"
-
-fn lines_of(text: Str) -> List<Str> { text.trim_prefix(byte_order_mark).lines() }
-
 pub fn parse(text: Str) -> Placement {
   // No line of an accepted map is skipped or misread, and nothing is added to them.
   claim if succeeds {
-    every source in lines_of(text) { is_understood(source) }
+    every source in text.lines() { is_understood(source) }
   }
 
-  claim if succeeds {
-    declare_racks(lines_of(text), result.racks, result.disk_names)
-  }
+  claim if succeeds { declare_racks(text.lines(), result.racks, result.disk_names) }
 
   claim if succeeds {
-    declare_pieces(lines_of(text), result.pieces, result.disk_names)
+    declare_pieces(text.lines(), result.pieces, result.disk_names)
   }
 
   // Nor does any line have a second one inside it.
   claim if succeeds {
-    every source in lines_of(text) { is_one_line(source) }
+    every source in text.lines() { is_one_line(source) }
   }
 
   // It has some data, and declares no rack or piece twice.
@@ -65,7 +59,7 @@ pub fn parse(text: Str) -> Placement {
   claim if succeeds { result.racks.all_distinct(rack => rack.name) }
   claim if succeeds { result.pieces.all_distinct(piece => piece.name) }
 
-  lines = lines_of(text)
+  lines = text.lines()  // This drops a byte-order mark.
   var reader = Reader {}
 
   // Racks are read first, so that a piece may come before its disks.
