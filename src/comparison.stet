@@ -17,13 +17,17 @@ pub type Verdict = tie | win(side: Side, at: Size)
 // Returns a disk that the placements don't both have in the same rack. If there is one, their
 // counts are of different combinations, and can't be compared.
 pub fn mismatched_disk(first: Placement, second: Placement) -> Text? {
-  claim (result is none) == (has_disks_of(first, second) and has_disks_of(second, first))
+  claim (result is none) == have_same_disks(first, second)
 
   first_racks = rack_by_disk(first)
   second_racks = rack_by_disk(second)
   (first.disk_names + second.disk_names).first_where(
     disk => first_racks.get(disk) != second_racks.get(disk)
   )
+}
+
+pub spec fn have_same_disks(first: Placement, second: Placement) -> Bool {
+  has_disks_of(first, second) and has_disks_of(second, first)
 }
 
 // Each disk of `other` is in the placement too, in a rack of the same name.

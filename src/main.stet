@@ -47,11 +47,14 @@ fn load(file: cli.File) -> Placement {
 }
 
 fn report_on_one(options: Options) -> Text {
-  claim before report.of_placement(_, shown, risks, _) {
+  claim before report.of_placement(title, shown, risks, _) {
     last load(options.map) returned loaded
+      and title == name_of(options.map)
       and shown == loaded
       and risks.describes(loaded, options.up_to)
   }
+
+  claim if succeeds { report.of_placement returned result }
 
   placement = load(options.map)
   assessment = risk.assess(placement, options.up_to)
@@ -59,15 +62,21 @@ fn report_on_one(options: Options) -> Text {
 }
 
 fn report_on_two(options: Options, other: cli.File) -> Text {
-  claim before report.of_placement(_, shown, risks, _) { risks.describes(shown, options.up_to) }
+  // Each file's tables and warnings are under its own name.
+  claim before report.of_placement(title, shown, risks, _) {
+    risks.describes(shown, options.up_to)
+      and any load(file) returned loaded { title == name_of(file) and shown == loaded }
+  }
 
-  // The verdict is on the two files' own counts, each under its own name.
+  // So are the counts that the verdict is on, and they're counts of the same combinations.
   claim before report.of_comparison(titles, list) {
     titles.first == name_of(options.map)
       and titles.second == name_of(other)
       and any load(one_file) returned one {
         one_file == options.map and any load(other_file) returned another {
-          other_file == other and comparison.are_contests_of(list, one, another, options.up_to)
+          other_file == other
+            and comparison.have_same_disks(one, another)
+            and comparison.are_contests_of(list, one, another, options.up_to)
         }
       }
   }
@@ -95,6 +104,17 @@ fn report_on_two(options: Options, other: cli.File) -> Text {
 }
 
 fn run(options: Options) {
+  // A run that succeeds prints one whole report, and nothing else.
+  claim if succeeds {
+    if options.other is none {
+      any report_on_one(given) returned text { given == options and io.printed() == text }
+    } else {
+      any report_on_two(given, other) returned text {
+        given == options and other == options.other and io.printed() == text
+      }
+    }
+  }
+
   output = if options.other is some(other) {
     report_on_two(options, other)
   } else {
