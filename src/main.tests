@@ -129,6 +129,17 @@ test "equal counts are a tie, even if the amounts differ" with scenarios {
   })
 }
 
+test "a file is called by its whole name, with any control character replaced" with scenarios {
+  stem = "the-placement-that-was-proposed-in-the-second-quarter"
+  with_tool(() => {
+    write_file("{stem}-1", lopsided)
+    write_file("{stem}-2\u{1b}", across)
+    report = run_command("{stem}-1 {stem}-2\u{1b}").stdout
+    expect report.starts_with("{stem}-1: 4 disks")
+    expect report.contains("\nBetter: {stem}-2\u{fffd}, with") and not report.has('\u{1b}')
+  })
+}
+
 test "maps of different disks aren't compared" with scenarios {
   with_tool(() => {
     write_file("larger", across + "rack north holds n1")
@@ -234,5 +245,14 @@ test "a printed comparison has the model's counts and winners" (seed: u64, step:
     expect report.contains("\nBetter: one, ") == (ours < theirs)
     expect report.contains("\nBetter: two, ") == (theirs < ours)
     expect report.contains("\nTrade-off: ") == (winners.has("one") and winners.has("two"))
+
+    // Each side's sentence quotes the first row that it wins.
+    for name in ["one", "two"] {
+      row = rows.first_where(words => words[words.size - 1] == name) else continue
+      (kind, counts) = (row[..row.size - 3].join(" "), row[row.size - 3..])
+      (own, rival) = if name == "one" { (counts[0], counts[1]) } else { (counts[1], counts[0]) }
+      opening = if name == winners[0] { "Better: {name}" } else { "{name} wins a later row" }
+      expect report.contains("{opening}, with {own} against {rival} for the failure of {kind}.\n")
+    }
   })
 }
