@@ -5,6 +5,20 @@
   fewest failed disks at which the counts differ decide, since fewer failures are likelier. At the
   same number of disks, no dead rack comes before a dead rack. The report says when the loser wins
   elsewhere. The expected amount lost never decides, and doesn't break a tie.
+- **Should a dead rack count for more than one failed disk?** Today a dead rack alone decides before
+  one failed disk does. So with racks `a1 a2` and `b1 b2`, two pieces with a single copy each, on a1
+  and on a2, beat two that are mirrored on `a1 a2` and on `b1 b2`: one rack loses data against two.
+  Only the trade-off line says that the winner can't survive one disk. The alternatives are to put a
+  rack and k disks after k + 1 disks, or to give one verdict with a dead rack and one without.
+- **Should a disk that holds nothing be pointed out?** Any word after `holds` is a disk, so a note
+  such as `// old shelf`, or `a3# spare` with no space before the `#`, adds disks, and lowers the
+  chances. Only the count of disks in the heading shows it. Names that merely look alike, such as a
+  Latin and a Cyrillic a, or é written in two ways, are different too. The alternatives are to list
+  the empty disks in the report, or to allow fewer characters in names.
+- **Should a map say where it ends?** One that was cut short, or whose last comment has run into the
+  next file's first line, can still be a right map with fewer pieces, and is reported on as it is.
+  Two maps of different pieces are compared, with no note if their total sizes are equal. The
+  alternatives are a last line that counts the pieces, and comparing only maps of the same pieces.
 - **Do a dead rack's disks count toward the limit?** Taken as no: the rack is dead, and then that
   many disks fail in the other racks. One rack is dead at a time.
 - **What is a chance?** The spec gives no failure rates, so it's the share of combinations that lose
@@ -39,6 +53,7 @@
   apart from a tab, is refused, even in a comment.
 - A map is refused if it has no pieces, an empty rack, a rack, disk or piece that's declared twice, a
   piece on an unknown disk, or a piece that needs none or more than it has.
+- A size has at most 5,000 digits. A file that isn't UTF-8 counts as one that can't be read.
 - A disk that holds nothing can still fail, and so counts in the combinations. Losing a piece of size
   0 still counts as a loss.
 - Compared maps may have different pieces. If their total sizes differ, a note says so.

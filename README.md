@@ -51,18 +51,21 @@ match, 2 for a wrong option or a file that can't be read, and 3 if the output ca
 
 ## Speed
 
-Regular layouts are quick at any limit: on 60 disks, six RAID groups of 8+2 or a ring of 4+2 stripes
-take under a second. Pieces that overlap a lot are harder, and each extra failure can cost several
-times as much. Scattered at random on 48 disks, 4,096 pieces of 8+3 take 0.1 s up to 4 failures and
-2.5 s up to 6, and a million pieces with three copies take 1 s up to 4.
+Separate groups and rings of narrow stripes are quick at any limit: on 60 disks, six RAID groups of
+8+2 or a ring of 4+2 stripes take a second or so at most. Pieces that overlap more are harder, even in
+a regular layout, and each extra failure can cost several times as much. A ring of 8+3 stripes on 60
+disks takes 4 s up to 8 failures, and over 20 s up to 10. Scattered at random on 48 disks, 4,096
+pieces of 8+3 take 0.1 s up to 4 failures and 4 s up to 6. Up to 4, 400,000 of them take 12 s, and a
+million pieces with three copies take 2 s. Nothing is printed until all the counts are done.
 
 ## How sure it is
 
 **Proved,** for maps of any size and any limit, on runs that finish:
-- **Reading.** A map that's accepted has just the racks and pieces that its lines declare, with their
-  names, sizes, needs and disks. Every other line is blank or a comment. It has a piece, no rack,
-  disk or piece is declared twice, each disk is in exactly one rack, and every piece is on those
-  disks. Cutting the file into lines, and that a right map is accepted, are only tested.
+- **Reading.** A map that's accepted has just the racks and pieces that the lines of its whole file
+  declare, with their names, sizes, needs and disks. Every other line is blank or a comment, and no
+  line has one of Unicode's line breaks inside it. It has a piece, no rack, disk or piece is declared
+  twice with the same bytes for a name, each disk is in exactly one rack, and every piece is on those
+  disks. That a right map is accepted is only tested.
 - **Losing a piece.** A piece is lost exactly when fewer of its copies or fragments remain than it
   needs.
 - **Counts and amounts.** With no dead rack and with each one, there's a row for every number of
@@ -78,12 +81,13 @@ times as much. Scattered at random on 48 disks, 4,096 pieces of 8+3 take 0.1 s u
 - **Comparing.** The rows that are compared are the two files' own counts, in order, and leave out no
   kind of failure that could lose anything. It's a tie exactly when all the counts within the limit
   are equal. Otherwise the first row that differs decides, for the lower count. A placement that's
-  nowhere better never wins, and swapping the two columns swaps the winner. The test for whether two
-  maps can be compared passes just if they have the same disks in the same racks.
+  nowhere better never wins, and swapping the two columns swaps the winner. Two maps are compared
+  only if they have the same disks in the same racks.
 
-The proofs stop where these results are handed to src/report.stet. They take the claims of Stet's
-standard library and its big numbers as given, and don't say that a run finishes without a panic, or
-how soon. What a combination is, is defined in src/choices.stet, and what it loses in
+The proofs stop where these results are handed to src/report.stet, each with its own file's name, and
+start again at the finished report, which a run that succeeds prints whole. They take the claims of
+Stet's standard library and its big numbers as given, and don't say that a run finishes without a
+panic, or how soon. What a combination is, is defined in src/choices.stet, and what it loses in
 src/placement.stet. The longer lemmas are in src/proofs/.
 
 **Checked on every run**
@@ -95,10 +99,11 @@ src/placement.stet. The longer lemmas are in src/proofs/.
 **Only tested**
 - What's printed. On small random maps, every number in the tables, the names in the warnings, the
   comparison's rows and the winner are compared with a model that tries every combination. The rest
-  of the wording, the options and the exit codes are tested by examples.
+  of the wording, the files' names, the order of the report's parts, the options and
+  the exit codes are tested by examples.
 - That fractions are in lowest terms, and how many digits a decimal has.
-- That a control character, a lone CR or a pair of mismatched maps is refused, and the messages for
-  mistakes.
+- That a map is refused for a control character, an invisible one in a rack's or disk's name, or two
+  lines that have run together, and the messages for mistakes.
 - That a higher limit never changes a winner.
 - That large maps get an answer. Tests compare every row of random sites of 60 to 110 disks with a
   second model, and test/large.sh checks known counts on 48, 60 and 100 disks.

@@ -3,8 +3,8 @@
 // The search fails disks in order, so it meets each combination once. It stops as soon as a piece
 // is lost, since every way to finish the combination then loses, and as soon as no piece can be
 // lost with the failures that are left. Pieces that are in the same state after different
-// failures have the same future, so those counts are remembered. That's what makes a regular
-// layout, such as RAID groups or a ring, quick at any limit.
+// failures have the same future, so those counts are remembered. That's what makes RAID groups, or
+// a ring of narrow stripes, quick at any limit.
 import big { Nat }
 import ./choices { binomial, choices, has_no_repeats, occurrences }
 import ./holdings { Holdings, Threat, word_bits }
