@@ -44,8 +44,9 @@
   that has too few disks outside it.
 - A decimal is cut off, never rounded, after four significant digits or its first decimal place,
   whichever is later. It ends in "..." if digits were cut.
-- Lines of a map may come in any order. A name is any word with no control characters, and its case
-  matters. A word that starts with `#` begins a comment.
+- Lines of a map may come in any order. A name is any word with no control characters or marks
+  that change the text's direction, and its case matters. A word that starts with `#` begins a
+  comment.
 - A rack's or disk's name can't have a Unicode space or an invisible character, such as a no-break
   space or a zero-width joiner. A piece's can.
 - No disk may be named `holds` or `needs`, so that a line that has run into a rack's is refused.

@@ -126,6 +126,12 @@ test "no character that Unicode calls a space or invisible can be in a rack's or
   }
 }
 
+test "a name can't turn the report's text around, though a comment may turn its own" {
+  mark = each('\u{200e}', '\u{200f}', '\u{202a}', '\u{202e}', '\u{2066}', '\u{2069}')
+  expect complaint("piece a{mark}b size 1 needs 1 on e1") == bad_control
+  expect complaint("piece a size 1 needs 1 on e1 # x{mark}y") == "accepted"
+}
+
 test "names may be in any script, and a piece's may have unusual spaces" {
   map = "rack Zürich holds 磁盘1 диск2\npiece 9.41\u{202f}AM.png size 1 needs 1 on 磁盘1 диск2"
   expect complaint(map) == "accepted"
