@@ -116,6 +116,72 @@ test "two maps get a report each, and a verdict that says where the loser wins" 
   })
 }
 
+const four_disks = "rack a holds a1 a2\nrack b holds b1 b2\n"
+const single = four_disks + "piece p size 1 needs 1 on a1\npiece q size 1 needs 1 on a2\n"
+const mirror = four_disks + "piece p size 1 needs 1 on a1 a2\npiece q size 1 needs 1 on b1 b2\n"
+
+const six_disks = "rack a holds a1 a2 a3\nrack b holds b1 b2 b3\n"
+
+const two_copies = six_disks + """
+  piece p size 5 needs 1 on a1 b1
+  piece q size 5 needs 1 on a1 b1
+  piece r size 5 needs 1 on a1 b1
+  """
+
+const three_copies = six_disks + """
+  piece p size 5 needs 1 on a1 b1 b2
+  piece q size 5 needs 1 on a2 b2 b3
+  piece r size 5 needs 1 on a3 b1 b3
+  """
+
+// Compares two maps, each given with its file's name, and returns what follows their own reports.
+fn compare(first: (Str, Str), second: (Str, Str), limit: Int) -> Text {
+  write_file(first.0, first.1)
+  write_file(second.0, second.1)
+  run = run_command("{first.0} {second.0} --up-to {limit}")
+  expect run.exit_code == 0
+  (_, rest) = run.stdout.cut_text("\nCombinations that lose data\n")
+  rest else panic("there's no comparison")
+}
+
+test "mirrors beat single copies, though more racks lose them" with scenarios {
+  expected = """
+    failure             single.map  mirror.map  better
+    0 disks                      0           0  tie
+    1 disk                       2           0  mirror.map
+    a rack                       1           2  single.map
+    2 disks                      5           2  mirror.map
+    a rack and 1 disk            4           4  tie
+    a rack and 2 disks           2           2  tie
+
+    Better: mirror.map, with 0 against 2 for the failure of 1 disk.
+    Trade-off: single.map wins a later row, with 1 against 2 for the failure of a rack.
+
+    """
+  with_tool(() => {
+    expect compare(("single.map", single), ("mirror.map", mirror), 2) == expected
+  })
+}
+
+test "three copies that survive any two disks beat two copies" with scenarios {
+  expected = """
+    failure             two.map  three.map  better
+    0 disks                   0          0  tie
+    1 disk                    0          0  tie
+    a rack                    0          0  tie
+    2 disks                   1          0  three.map
+    a rack and 1 disk         2          3  two.map
+    a rack and 2 disks        4          6  two.map
+
+    Better: three.map, with 0 against 1 for the failure of 2 disks.
+    Trade-off: two.map wins a later row, with 2 against 3 for the failure of a rack and 1 disk.
+
+    """
+  with_tool(() => {
+    expect compare(("two.map", two_copies), ("three.map", three_copies), 2) == expected
+  })
+}
+
 test "equal counts are a tie, even if the amounts differ" with scenarios {
   with_tool(() => {
     write_file(
