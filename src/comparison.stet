@@ -240,3 +240,23 @@ pub proof fn tie_means_equal_counts(
       and losing(first, true, k) == losing(second, true, k)
   }
 }
+
+// Nothing is lost to k failed disks, or to fewer than k failures of which one may be a dead rack.
+spec fn survives(placement: Placement, k: Int) -> Bool {
+  (every disks in 0..k + 1 { losing(placement, false, disks) == 0 })
+    and every disks in 0..k - 1 { losing(placement, true, disks) == 0 }
+}
+
+// A placement that can lose data to k failed disks is beaten by one that survives them and any
+// fewer failures. So it never beats one that survives any k failures.
+pub proof fn survivor_wins(
+  list: [Contest],
+  first: Placement,
+  second: Placement,
+  limit: Int,
+  k: Int,
+) {
+  require are_contests_of(list, first, second, limit), 0 <= k <= limit
+  claim if survives(first, k) and second.losing([], k) > 0 { decide(list) is :win(:first, _) }
+  claim if survives(second, k) and first.losing([], k) > 0 { decide(list) is :win(:second, _) }
+}
