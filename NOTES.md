@@ -1,15 +1,6 @@
 # Notes
 
 ## Open questions about the spec
-- **Which placement is better when each wins somewhere?** The spec says only "by exact counts". The
-  fewest failed disks at which the counts differ decide, since fewer failures are likelier. At the
-  same number of disks, no dead rack comes before a dead rack. The report says when the loser wins
-  elsewhere. The expected amount lost never decides, and doesn't break a tie.
-- **Should a dead rack count for more than one failed disk?** Today a dead rack alone decides before
-  one failed disk does. So with racks `a1 a2` and `b1 b2`, two pieces with a single copy each, on a1
-  and on a2, beat two that are mirrored on `a1 a2` and on `b1 b2`: one rack loses data against two.
-  Only the trade-off line says that the winner can't survive one disk. The alternatives are to put a
-  rack and k disks after k + 1 disks, or to give one verdict with a dead rack and one without.
 - **Should a disk that holds nothing be pointed out?** Any word after `holds` is a disk, so a note
   such as `// old shelf`, or `a3# spare` with no space before the `#`, adds disks, and lowers the
   chances. Only the count of disks in the heading shows it. Names that merely look alike, such as a
@@ -36,8 +27,13 @@
    wins, and the order of the two files doesn't matter.
 6. A map with a mistake in it is refused, and never reported as safe.
 7. Each disk is in exactly one rack, and every piece is on the racks' disks.
+8. A placement that can lose data to k failed disks never beats one that survives any k failures,
+   with a dead rack as one, for any k within the limit.
+9. Unless the report says that it could, a higher limit never changes a winner.
 
 ## Other rules
+- The expected amount lost never decides a comparison or breaks a tie.
+- A tie has no note about the limit, though a higher limit may break it.
 - There's at most one warning for no dead rack, and one for each rack. It gives a smallest set of
   disks, and names the first three pieces that the set destroys.
 - A table stops when the disks run out, whatever the limit. A row of "any one rack" leaves out a rack

@@ -41,10 +41,17 @@ For `examples/copies.map --up-to 3`, it includes:
 So if three disks fail, and any three are as likely as any others, the chance of losing something is
 1/28. A second table does the same for any one dead rack and failed disks in the other racks.
 
-A comparison lists both maps' losing counts, from the fewest failed disks up. The first row that
-differs decides, and if none does, it's a tie:
+A comparison lists both maps' losing counts, from the fewest failures up. A dead rack is one failure,
+and among equals disks alone come first: 0 disks, 1 disk, a rack, 2 disks, a rack and 1 disk, and so
+on. The first row that differs decides, and if none does, it's a tie:
 
     Better: examples/copies.map, with 0 against 18 for the failure of a rack and 1 disk.
+
+If the loser wins any later row, a trade-off line gives the first. With a limit of N, the row of a
+rack and N disks comes last, and the row of N + 1 disks that belongs before it isn't counted. When
+that last row decides, and only then, the verdict is followed by:
+
+    Note: a higher limit could change the winner.
 
 The exit code is 0 for a report, even one with warnings, 1 for a mistake in a map or maps that don't
 match, 2 for a wrong option or a file that can't be read, and 3 if the output can't be written.
@@ -83,6 +90,10 @@ million pieces with three copies take 2 s. Nothing is printed until all the coun
   are equal. Otherwise the first row that differs decides, for the lower count. A placement that's
   nowhere better never wins, and swapping the two columns swaps the winner. Two maps are compared
   only if they have the same disks in the same racks.
+- **The winner.** For any k within the limit, a placement that can lose data to k failed disks is
+  beaten by one that survives any k disks and any fewer failures, with a dead rack as one. A higher
+  limit never changes a winner, unless the row of a rack and as many disks as the limit decided it.
+  That the report then says so is only tested.
 
 The proofs stop where these results are handed to src/report.stet, each with its own file's name, and
 start again at the finished report, which a run that succeeds prints whole. They take the claims of
@@ -98,12 +109,11 @@ src/placement.stet. The longer lemmas are in src/proofs/.
 
 **Only tested**
 - What's printed. On small random maps, every number in the tables, the names in the warnings, the
-  comparison's rows and the winner are compared with a model that tries every combination. The rest
-  of the wording, the files' names, the order of the report's parts, the options and
-  the exit codes are tested by examples.
+  comparison's rows, the winner and the note about the limit are compared with a model that tries
+  every combination. The rest of the wording, the files' names, the order of the report's parts, the
+  options and the exit codes are tested by examples.
 - That fractions are in lowest terms, and how many digits a decimal has.
 - That a map is refused for a control character, an invisible one in a rack's or disk's name, or two
   lines that have run together, and the messages for mistakes.
-- That a higher limit never changes a winner.
 - That large maps get an answer. Tests compare every row of random sites of 60 to 110 disks with a
   second model, and test/large.sh checks known counts on 48, 60 and 100 disks.

@@ -8,7 +8,8 @@ part proofs/comparison
 
 pub type Side = first | second
 
-// How many combinations lose data under each placement, for one kind of failure.
+// How many combinations lose data under each placement, for one kind of failure. `failures` is the
+// number of failed disks, beside any dead rack.
 pub data Contest { has_dead_rack: Bool, failures: Size, first: Nat, second: Nat }
 
 // `at` is the position of the contest that decided it.
@@ -72,14 +73,16 @@ fn rack_by_disk(placement: Placement) -> Map<Text, Text> {
   racks
 }
 
-// The fewest failed disks come first, and then no dead rack before a dead rack.
+// The fewest failures come first, with a dead rack as one. Among equals, disks alone come first.
 spec fn is_in_order(list: [Contest]) -> Bool {
   every j in 0..list.size {
     every i in 0..j { rank(list[i]) < rank(list[j]) }
   }
 }
 
-spec fn rank(contest: Contest) -> Int { 2 * contest.failures + Int(contest.has_dead_rack) }
+spec fn rank(contest: Contest) -> Int { 2 * contest.all_failures() + Int(contest.has_dead_rack) }
+
+spec fn Contest.all_failures(self) -> Int { @failures + Int(@has_dead_rack) }
 
 spec fn has_contest(list: [Contest], has_dead_rack: Bool, failures: Int) -> Bool {
   list.any(contest => contest.has_dead_rack == has_dead_rack and contest.failures == failures)
@@ -99,33 +102,40 @@ spec fn are_from(list: [Contest], first: Assessment, second: Assessment) -> Bool
   }
 }
 
+// It has every row of fewer failures than `end`, with a dead rack as one.
 spec fn has_rows_below(list: [Contest], first: Assessment, end: Int) -> Bool {
-  every k in 0..end {
-    has_contest(list, false, k) and (k >= first.any_rack.size or has_contest(list, true, k))
-  }
+  (every k in 0..min(end, first.no_rack.rows.size) { has_contest(list, false, k) })
+    and every k in 0..min(end - 1, first.any_rack.size) { has_contest(list, true, k) }
 }
 
-// Lists the contests with the fewest failed disks first, since those failures are the likeliest. A
-// higher limit then only adds to the end, so it may break a tie, but never changes a winner.
+// Lists the contests with the fewest failures first, since those are the likeliest: 0 disks,
+// 1 disk, a rack, 2 disks, a rack and 1 disk, and so on.
 pub fn contests(first: Assessment, second: Assessment) -> List<Contest> {
   require first.no_rack.rows.size == second.no_rack.rows.size
   require first.any_rack.size == second.any_rack.size
 
   claim is_in_order(result) and are_from(result, first, second)
-  claim has_rows_below(result, first, first.no_rack.rows.size)
+  claim has_rows_below(result, first, first.no_rack.rows.size + 1)
 
   var list = List<Contest>()
-  for failures, row in first.no_rack.rows {
-    invariant every contest in list { contest.failures < failures }
+  for total in 0..first.no_rack.rows.size + 1 {
+    invariant every contest in list { contest.all_failures() < total }
 
-    other = second.no_rack.rows[failures]
-    list.push(Contest { has_dead_rack: false, failures, first: row.losing, second: other.losing })
-    if failures < first.any_rack.size {
+    if total < first.no_rack.rows.size {
+      list.push(Contest {
+        has_dead_rack: false,
+        failures: total,
+        first: first.no_rack.rows[total].losing,
+        second: second.no_rack.rows[total].losing,
+      })
+    }
+
+    if 1 <= total <= first.any_rack.size {
       list.push(Contest {
         has_dead_rack: true,
-        failures,
-        first: first.any_rack[failures].losing,
-        second: second.any_rack[failures].losing,
+        failures: total - 1,
+        first: first.any_rack[total - 1].losing,
+        second: second.any_rack[total - 1].losing,
       })
     }
   }
@@ -212,6 +222,26 @@ pub fn decide(list: [Contest]) -> Verdict {
   }
 
   :tie
+}
+
+// A rack and as many disks as the limit rank after a row that wasn't counted, that of one more
+// disk. So a higher limit could overturn a verdict that this contest decides.
+pub fn Contest.is_provisional(self, limit: Size) -> Bool { @has_dead_rack and @failures == limit }
+
+// Any other winner still wins at a higher limit.
+pub proof fn higher_limit_keeps_the_winner(
+  list: [Contest],
+  longer: [Contest],
+  first: Placement,
+  second: Placement,
+  limit: Size,
+  higher: Size,
+) {
+  require are_contests_of(list, first, second, limit)
+  require are_contests_of(longer, first, second, higher), limit <= higher
+  claim if decide(list) is :win(side, at) and not list[at].is_provisional(limit) {
+    decide(longer) is :win(later, _) and later == side
+  }
 }
 
 // Swapping the placements swaps the winner, and changes nothing else.

@@ -69,8 +69,9 @@ fn report_on_two(options: Options, other: cli.File) -> Text {
   }
 
   // So are the counts that the verdict is on, and they're counts of the same combinations.
-  claim before report.of_comparison(titles, list) {
-    titles.first == name_of(options.map)
+  claim before report.of_comparison(titles, list, limit) {
+    limit == options.up_to
+      and titles.first == name_of(options.map)
       and titles.second == name_of(other)
       and any load(one_file) returned one {
         one_file == options.map and any load(other_file) returned another {
@@ -98,7 +99,7 @@ fn report_on_two(options: Options, other: cli.File) -> Text {
   sections = [
     report.of_placement(names.first, first, first_risk, options.each_rack),
     report.of_placement(names.second, second, second_risk, options.each_rack),
-    report.of_comparison(names, contests),
+    report.of_comparison(names, contests, options.up_to),
   ]
   sections.join("\n") + report.size_note(first, second)
 }

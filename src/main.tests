@@ -94,14 +94,14 @@ test "two maps get a report each, and a verdict that says where the loser wins" 
     Combinations that lose data
     failure             together  across  better
     0 disks                    0       0  tie
-    a rack                     1       0  across
     1 disk                     0       0  tie
-    a rack and 1 disk          2       4  together
+    a rack                     1       0  across
     2 disks                    1       2  together
+    a rack and 1 disk          2       4  together
     a rack and 2 disks         2       2  tie
 
     Better: across, with 0 against 1 for the failure of a rack.
-    Trade-off: together wins a later row, with 2 against 4 for the failure of a rack and 1 disk.
+    Trade-off: together wins a later row, with 1 against 2 for the failure of 2 disks.
 
     """
   with_tool(() => {
@@ -179,6 +179,79 @@ test "three copies that survive any two disks beat two copies" with scenarios {
     """
   with_tool(() => {
     expect compare(("two.map", two_copies), ("three.map", three_copies), 2) == expected
+  })
+}
+
+test "a verdict by a rack and as many disks as the limit says that it could change" with scenarios {
+  expected = """
+    failure            two.map  three.map  better
+    0 disks                  0          0  tie
+    1 disk                   0          0  tie
+    a rack                   0          0  tie
+    a rack and 1 disk        2          3  two.map
+
+    Better: two.map, with 2 against 3 for the failure of a rack and 1 disk.
+    Note: a higher limit could change the winner.
+
+    """
+  with_tool(() => {
+    expect compare(("two.map", two_copies), ("three.map", three_copies), 1) == expected
+  })
+}
+
+test "so does one by a rack at a limit of 0, ahead of the note on sizes" with scenarios {
+  larger = four_disks + "piece p size 1 needs 1 on a1 b1\npiece q size 2 needs 1 on a2 b2\n"
+  expected = """
+    failure  mirror.map  across.map  better
+    0 disks           0           0  tie
+    a rack            2           0  across.map
+
+    Better: across.map, with 0 against 2 for the failure of a rack.
+    Note: a higher limit could change the winner.
+    Note: the maps hold different amounts of data, 2 and 3.
+
+    """
+  with_tool(() => {
+    expect compare(("mirror.map", mirror), ("across.map", larger), 0) == expected
+  })
+}
+
+const spread = four_disks + "piece p size 1 needs 1 on a1 b1\npiece q size 1 needs 1 on a2 b2\n"
+
+test "the rows keep their order until the disks run out" with scenarios {
+  expected = """
+    failure             mirror.map  across.map  better
+    0 disks                      0           0  tie
+    1 disk                       0           0  tie
+    a rack                       2           0  across.map
+    2 disks                      2           2  tie
+    a rack and 1 disk            4           4  tie
+    3 disks                      4           4  tie
+    a rack and 2 disks           2           2  tie
+    4 disks                      1           1  tie
+
+    Better: across.map, with 0 against 2 for the failure of a rack.
+
+    """
+  with_tool(() => {
+    expect compare(("mirror.map", mirror), ("across.map", spread), 9) == expected
+  })
+}
+
+test "a tie has no note about the limit" with scenarios {
+  crossed = four_disks + "piece x size 1 needs 1 on a1 b2\npiece y size 1 needs 1 on a2 b1\n"
+  expected = """
+    failure            one.map  same.map  better
+    0 disks                  0         0  tie
+    1 disk                   0         0  tie
+    a rack                   0         0  tie
+    a rack and 1 disk        4         4  tie
+
+    Tie: the counts are equal in every row.
+
+    """
+  with_tool(() => {
+    expect compare(("one.map", spread), ("same.map", crossed), 1) == expected
   })
 }
 
@@ -311,6 +384,12 @@ test "a printed comparison has the model's counts and winners" (seed: u64, step:
     expect report.contains("\nBetter: one, ") == (ours < theirs)
     expect report.contains("\nBetter: two, ") == (theirs < ours)
     expect report.contains("\nTrade-off: ") == (winners.has("one") and winners.has("two"))
+
+    // The note is there just when a rack and as many disks as the limit decide.
+    their_rows = two.ranked_rows(limit)
+    deciding = one.ranked_rows(limit).first_where(row => not their_rows.has(row))
+    is_provisional = deciding is some(row) and row.racks == 1 and row.disks == limit
+    expect report.contains("\nNote: a higher limit could change the winner.\n") == is_provisional
 
     // Each side's sentence quotes the first row that it wins.
     for name in ["one", "two"] {

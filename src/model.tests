@@ -79,15 +79,22 @@ pub fn World.tallies(self, dead_racks: [Int?], limit: Int) -> List<Tally> {
 pub fn World.every_rack(self) -> List<Int?> { List.filled_by(@rack_count, rack => some(rack)) }
 
 // The losing counts in the order that decides, so that the lesser list is the better one.
-pub fn World.ranking(self, limit: Size) -> List<Int> {
-  with_rack = @tallies(@every_rack(), limit)
-  var counts = List<Int>()
-  for failures, tally in @tallies([none], limit) {
-    counts.push(tally.losing)
-    if with_rack.get(failures) is some(rack_tally) { counts.push(rack_tally.losing) }
+pub fn World.ranking(self, limit: Size) -> List<Int> { @ranked_rows(limit).map(row => row.losing) }
+
+pub data Ranked { disks: Int, racks: Int, losing: Int }
+
+// The rows go from the fewest failures up, with a rack as one. Among equals, disks alone are first.
+pub fn World.ranked_rows(self, limit: Size) -> List<Ranked> {
+  var rows = List<Ranked>()
+  for disks, tally in @tallies([none], limit) {
+    rows.push(Ranked { disks, racks: 0, losing: tally.losing })
   }
 
-  counts
+  for disks, tally in @tallies(@every_rack(), limit) {
+    rows.push(Ranked { disks, racks: 1, losing: tally.losing })
+  }
+
+  rows.sorted_by(row => (row.disks + row.racks, row.racks))
 }
 
 // Another placement on the same disks, with each piece's first fragment somewhere else.

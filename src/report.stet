@@ -90,7 +90,7 @@ fn Names.of_side(self, side: Side) -> Text {
   if side is :first { @first } else { @second }
 }
 
-pub fn of_comparison(names: Names, contests: [Contest]) -> Text {
+pub fn of_comparison(names: Names, contests: [Contest], limit: Size) -> Text {
   var cells: List<List<Text>> = [["failure", names.first, names.second, "better"]]
   for contest in contests {
     better = if contest.winner() is some(side) { names.of_side(side) } else { "tie" }
@@ -98,14 +98,18 @@ pub fn of_comparison(names: Names, contests: [Contest]) -> Text {
   }
 
   grid = unicode.format_table(cells, [:left, :right, :right])
-  "Combinations that lose data\n{grid}\n{verdict_text(names, contests)}"
+  "Combinations that lose data\n{grid}\n{verdict_text(names, contests, limit)}"
 }
 
-fn verdict_text(names: Names, contests: [Contest]) -> Text {
+fn verdict_text(names: Names, contests: [Contest], limit: Size) -> Text {
   :win(side, at) =
     comparison.decide(contests) else return "Tie: the counts are equal in every row.\n"
 
   var text = "Better: {names.of_side(side)}, {margin_text(contests[at], side)}.\n"
+  if contests[at].is_provisional(limit) {
+    text.add("Note: a higher limit could change the winner.\n")
+  }
+
   loser: Side = if side is :first { :second } else { :first }
   if contests.first_where(contest => contest.winner() == loser) is some(upset) {
     text.add("Trade-off: {names.of_side(loser)} wins a later row, {margin_text(upset, loser)}.\n")

@@ -46,6 +46,18 @@ expect_row ' 6 12271512 8656350 1442725/2045252 = 70.54...% 456035/92966 = 4.905
 expect_row 'Better: fragments, with 0 against 993 for the failure of 3 disks.'
 expect_row 'Trade-off: copies wins a later row, with 8472631 against 8656350'
 
+# Three copies survive any two disks and any rack, so they beat two, though more combinations of a
+# rack and 1 disk lose them.
+racks=$(scattered 0 1 1)
+printf '%s\npiece p size 1 needs 1 on d0 d8\n' "$racks" > two
+printf '%s\n' "$racks" > three
+for disk in 1 2 3; do
+  echo "piece p$disk size 1 needs 1 on d$disk d8 d9" >> three
+done
+"$PROGRAM" two three > out
+expect_row 'Better: three, with 0 against 1 for the failure of 2 disks.'
+expect_row 'Trade-off: two wins a later row, with 2 against 3 for the failure of a rack and 1 disk.'
+
 scattered 200000 1 4 > many
 "$PROGRAM" many > out
 expect_row ' 4 194580 125136 3476/5405 = 64.31...% 399997/97290 = 4.111...'
