@@ -89,6 +89,58 @@ test "the limit may be 0 or more than there are disks, but not negative" with sc
   })
 }
 
+test "the disks that a remark on a rack's line adds are counted, and named" with scenarios {
+  site = """
+    rack b holds b1 b2# spare
+    rack a holds a1 a2 // old shelf
+    piece p size 1 needs 1 on a1 b1
+    piece q size 0 needs 1 on a2 b1
+    """
+  expected = """
+    site.map: 8 disks in 2 racks, 2 pieces of total size 1
+    Note: no piece is on 5 disks (b2# spare // old shelf).
+
+    No dead rack
+    failed  combinations  losing  chance of loss    expected amount lost
+         0             1       0  0 = 0%            0
+         1             8       0  0 = 0%            0
+         2            28       2  1/14 = 7.142...%  1/28 = 0.03571...
+
+    Any one rack dead, and failed disks in the others
+    failed  combinations  losing  chance of loss    expected amount lost
+         0             2       0  0 = 0%            0
+         1             8       3  3/8 = 37.5%       1/4 = 0.25
+         2            13       9  9/13 = 69.23...%  6/13 = 0.4615...
+
+    Warning: losing 2 disks (b1 a1) destroys 1 piece (p)
+    Warning: losing rack b and 1 disk (a1) destroys 1 piece (p)
+    Warning: losing rack a and 1 disk (b1) destroys 2 pieces (p q)
+
+    """
+  with_tool(() => {
+    write_file("site.map", site)
+    expect run_command("site.map --up-to 2") == CommandResult { stdout: expected }
+  })
+}
+
+test "a comment adds no disks, and puts no piece on one" with scenarios {
+  site = """
+    piece p size 7 needs 1 on a1 b1 b2 # not a2
+    rack a holds a1 a2 # old shelf
+    rack b holds b1 b2
+    """
+  opening = """
+    site.map: 4 disks in 2 racks, 1 piece of total size 7
+    Note: no piece is on 1 disk (a2).
+
+    No dead rack
+    """
+  with_tool(() => {
+    write_file("site.map", site)
+    expect run_command("site.map --up-to 0").stdout.starts_with(opening)
+  })
+}
+
 test "two maps get a report each, and a verdict that says where the loser wins" with scenarios {
   verdict = """
     Combinations that lose data
