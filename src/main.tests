@@ -1,4 +1,5 @@
 // These tests run the real main on a simulated machine.
+import random
 import server/scenarios { CommandResult, run_command, start_command, write_file }
 import ./model { Tally, World }
 
@@ -450,6 +451,64 @@ test "a printed comparison has the model's counts and winners" (seed: u64, step:
       (own, rival) = if name == "one" { (counts[0], counts[1]) } else { (counts[1], counts[0]) }
       opening = if name == winners[0] { "Better: {name}" } else { "{name} wins a later row" }
       expect report.contains("{opening}, with {own} against {rival} for the failure of {kind}.\n")
+    }
+  })
+}
+
+// What may follow a rack's disks, and the disks that it adds. R stands for the rack's name. The
+// Cyrillic letter looks like a d.
+const remarks: List<(Text, Text)> = [
+  ("", ""),
+  (" # old shelf", ""),
+  (" #spare", ""),
+  (" //R shelf-R", "//R shelf-R"),
+  (" new-R# spare-R", "new-R# spare-R"),
+  (" (R) # and a comment", "(R)"),
+  (" \u{501}0R", "\u{501}0R"),
+]
+
+// Writes a map whose racks may have remarks, with its lines in any order. Returns the disks that
+// no piece is on, in the file's order.
+fn write_with_remarks(name: Str, world: World, seed: u64) -> List<Text> {
+  var rng = random.new(seed), lines = List<(Text, List<Text>)>()
+  for at, line in world.map_text().lines() {
+    if at >= world.rack_count {
+      lines.push((line, []))
+      continue
+    }
+
+    (remark, added) = remarks[rng.below(remarks.size)]
+    spares = world.disks_in(at).filter(disk => not world.pieces.any(piece => piece.disks.has(disk)))
+    strays = added.words().map(word => word.replace("R", "r{at}"))
+    lines.push((line + remark.replace("R", "r{at}"), spares.map(disk => "d{disk}") + strays))
+  }
+
+  rng.shuffle(edit lines)
+  write_file(name, lines.map(line => line.0).join("\n"))
+  lines.flat_map(line => line.1)
+}
+
+// Returns the lines between a map's heading and its first table.
+fn notes_under(name: Str, report: Str) -> List<Text> {
+  (_, rest) = "\n{report}".cut_text("\n{name}: ")
+  (opening, _) = (rest else panic("there's no report on {name}")).cut_text("\n\n")
+  opening.lines()[1..].map(line => Text(line))
+}
+
+test "each map's note names every disk that holds nothing, and no other" (seed: u64, step: u8)
+    with scenarios {
+  one = model.random_world(seed)
+  two = one.with_pieces_moved(Int(step))
+  with_tool(() => {
+    for_one = write_with_remarks("one", one, seed)
+    for_two = write_with_remarks("two", two, seed)
+    compared = run_command("one two -n {seed % 3}").stdout
+    for (name, empty) in [("one", for_one), ("two", for_two)] {
+      count = if empty.size == 1 { "1 disk" } else { "{empty.size} disks" }
+      note = "Note: no piece is on {count} ({empty.join(" ")})."
+      expected: List<Text> = if empty.is_empty() { [] } else { [note] }
+      expect notes_under(name, run_command("{name} -n 0").stdout) == expected
+      expect notes_under(name, compared) == expected
     }
   })
 }
