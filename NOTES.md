@@ -1,11 +1,6 @@
 # Notes
 
 ## Open questions about the spec
-- **Should a disk that holds nothing be pointed out?** Any word after `holds` is a disk, so a note
-  such as `// old shelf`, or `a3# spare` with no space before the `#`, adds disks, and lowers the
-  chances. Only the count of disks in the heading shows it. Names that merely look alike, such as a
-  Latin and a Cyrillic a, or é written in two ways, are different too. The alternatives are to list
-  the empty disks in the report, or to allow fewer characters in names.
 - **Should a map say where it ends?** One that was cut short, or whose last comment has run into the
   next file's first line, can still be a right map with fewer pieces, and is reported on as it is.
   Two maps of different pieces are compared, with no note if their total sizes are equal. The
@@ -30,6 +25,7 @@
 8. A placement that can lose data to k failed disks never beats one that survives any k failures,
    with a dead rack as one, for any k within the limit.
 9. Unless the report says that it could, a higher limit never changes a winner.
+10. Every disk that holds nothing is named in the note, and no other disk is.
 
 ## Other rules
 - The expected amount lost never decides a comparison or breaks a tie.
@@ -41,8 +37,7 @@
 - A decimal is cut off, never rounded, after four significant digits or its first decimal place,
   whichever is later. It ends in "..." if digits were cut.
 - Lines of a map may come in any order. A name is any word with no control characters or marks
-  that change the text's direction, and its case matters. A word that starts with `#` begins a
-  comment.
+  that change the text's direction, and its case matters.
 - A rack's or disk's name can't have a Unicode space or an invisible character, such as a no-break
   space or a zero-width joiner. A piece's can.
 - No disk may be named `holds` or `needs`, so that a line that has run into a rack's is refused.

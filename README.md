@@ -24,6 +24,16 @@ A piece survives while at least `needs` of its copies or fragments remain. Name 
 holds two of them. Sizes are whole numbers, in any one unit. Two maps that are compared must have the
 same disks in the same racks.
 
+Only a word that starts with `#` begins a comment. Any other word after `holds` is a disk, so
+`a2 // old shelf` adds three, and `b2# spare` declares the disks `b2#` and `spare`. Names that merely
+look alike, such as a Latin and a Cyrillic a, or é written in two ways, are different.
+
+Disks that hold nothing are counted like any others, which lowers the chances. So the line after a
+map's heading names them all, in the order of the file's rack lines. A piece of size 0 counts as a
+piece.
+
+    Note: no piece is on 3 disks (// old shelf).
+
 ## The report
 
 For `examples/copies.map --up-to 3`, it includes:
@@ -73,6 +83,8 @@ million pieces with three copies take 2 s. Nothing is printed until all the coun
   line has one of Unicode's line breaks inside it. It has a piece, no rack, disk or piece is declared
   twice with the same bytes for a name, each disk is in exactly one rack, and every piece is on those
   disks. That a right map is accepted is only tested.
+- **Empty disks.** The disks that are found for the note are exactly those that no piece is on, in the
+  file's order. That the note prints them is only tested.
 - **Losing a piece.** A piece is lost exactly when fewer of its copies or fragments remain than it
   needs.
 - **Counts and amounts.** With no dead rack and with each one, there's a row for every number of
@@ -110,8 +122,9 @@ src/placement.stet. The longer lemmas are in src/proofs/.
 **Only tested**
 - What's printed. On small random maps, every number in the tables, the names in the warnings, the
   comparison's rows, the winner and the note about the limit are compared with a model that tries
-  every combination. The rest of the wording, the files' names, the order of the report's parts, the
-  options and the exit codes are tested by examples.
+  every combination. The note of empty disks is tested on random maps with spares and remarks. The
+  rest of the wording, the files' names, the order of the report's parts, the options and the exit
+  codes are tested by examples.
 - That fractions are in lowest terms, and how many digits a decimal has.
 - That a map is refused for a control character, an invisible one in a rack's or disk's name, or two
   lines that have run together, and the messages for mistakes.

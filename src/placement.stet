@@ -112,6 +112,23 @@ pub fn Placement.total_size(self) -> Nat {
   total
 }
 
+// Returns the disks that no piece is on, in order. A piece of size 0 is still a piece.
+pub fn Placement.empty_disks(self) -> List<Disk> {
+  claim result == range_list(0, @disk_names.size)
+    .filter(disk => not @pieces.any(piece => piece.disks.has(disk)))
+
+  var in_use = Set<Disk>()
+  for at, piece in @pieces {
+    invariant every disk in 0..@disk_names.size {
+      in_use.has(disk) == @pieces[..at].any(done => done.disks.has(disk))
+    }
+
+    in_use.extend(piece.disks)
+  }
+
+  numbered(@disk_names.size).filter(disk => not in_use.has(disk))
+}
+
 // Joins the pieces that are always lost together, because they need as many of the same disks. The
 // joined piece has their total size, and the first one's name.
 pub fn Placement.with_pieces_merged(self) -> Placement {

@@ -2,7 +2,7 @@
 import unicode
 import ./comparison { Contest, Side }
 import ./fraction { Fraction }
-import ./placement { Placement }
+import ./placement { Disk, Placement }
 import ./risk { Assessment, Row }
 import ./witness { Loss }
 
@@ -14,7 +14,7 @@ pub fn of_placement(
   assessment: Assessment,
   shows_each_rack: Bool,
 ) -> Text {
-  var text = heading(name, placement)
+  var text = heading(name, placement) + empty_disks_note(placement)
   text.add(risk_table("No dead rack", assessment.no_rack.rows))
   text.add(risk_table("Any one rack dead, and failed disks in the others", assessment.any_rack))
   if shows_each_rack {
@@ -32,6 +32,17 @@ fn heading(name: Str, placement: Placement) -> Text {
   racks = placement.racks.size.with_noun("rack")
   pieces = placement.pieces.size.with_noun("piece")
   "{name}: {disks} in {racks}, {pieces} of total size {placement.total_size()}\n"
+}
+
+// Spares and the words of a remark on a rack's line can't be told apart, so all are named.
+fn empty_disks_note(placement: Placement) -> Text {
+  empty = placement.empty_disks()
+  if empty.is_empty() { "" } else { "Note: no piece is on {disks_text(placement, empty)}.\n" }
+}
+
+fn disks_text(placement: Placement, disks: [Disk]) -> Text {
+  names = disks.map(disk => placement.disk_names[disk]).join(" ")
+  "{disks.size.with_noun("disk")} ({names})"
 }
 
 fn risk_table(title: Str, rows: [Row]) -> Text {
@@ -72,10 +83,7 @@ fn warnings(placement: Placement, assessment: Assessment) -> Text {
 fn warning(placement: Placement, dead_rack: Str?, loss: Loss) -> Text {
   var causes = List<Text>()
   if dead_rack is some(name) { causes.push("rack {name}") }
-  if not loss.failed.is_empty() {
-    names = loss.failed.sorted().map(disk => placement.disk_names[disk]).join(" ")
-    causes.push("{loss.failed.size.with_noun("disk")} ({names})")
-  }
+  if not loss.failed.is_empty() { causes.push(disks_text(placement, loss.failed.sorted())) }
 
   var pieces = loss.pieces.first_items(max_pieces_named).map(piece => piece.name)
   if loss.pieces.size > max_pieces_named { pieces.push("...") }

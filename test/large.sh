@@ -55,6 +55,7 @@ for disk in 1 2 3; do
   echo "piece p$disk size 1 needs 1 on d$disk d8 d9" >> three
 done
 "$PROGRAM" two three > out
+expect_row "Note: no piece is on 46 disks ($(echo $(seq -f 'd%g' 1 7) $(seq -f 'd%g' 9 47)))."
 expect_row 'Better: three, with 0 against 1 for the failure of 2 disks.'
 expect_row 'Trade-off: two wins a later row, with 2 against 3 for the failure of a rack and 1 disk.'
 
