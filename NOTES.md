@@ -1,15 +1,7 @@
 # Notes
 
 ## Open questions about the spec
-- **Should a map say where it ends?** One that was cut short, or whose last comment has run into the
-  next file's first line, can still be a right map with fewer pieces, and is reported on as it is.
-  Two maps of different pieces are compared, with no note if their total sizes are equal. The
-  alternatives are a last line that counts the pieces, and comparing only maps of the same pieces.
-- **Do a dead rack's disks count toward the limit?** Taken as no: the rack is dead, and then that
-  many disks fail in the other racks. One rack is dead at a time.
-- **What is a chance?** The spec gives no failure rates, so it's the share of combinations that lose
-  something, given that exactly that many disks fail. With racks of unequal size, "any one rack"
-  weighs each combination of a rack and other disks equally, and not each rack.
+None.
 
 ## Rules that must always hold
 1. A piece is lost exactly when fewer of its copies or fragments remain than it needs.
@@ -28,6 +20,11 @@
 10. Every disk that holds nothing is named in the note, and no other disk is.
 
 ## Other rules
+- A dead rack's disks don't count toward the limit: the rack is dead, and then that many disks fail
+  in the other racks. One rack is dead at a time.
+- A chance is the share of combinations that lose something, given that exactly that many disks fail.
+  With racks of unequal size, "any one rack" weighs each combination of a rack and other disks
+  equally, and not each rack.
 - The expected amount lost never decides a comparison or breaks a tie.
 - A tie has no note about the limit, though a higher limit may break it.
 - There's at most one warning for no dead rack, and one for each rack. It gives a smallest set of
@@ -48,4 +45,5 @@
 - A size has at most 5,000 digits. A file that isn't UTF-8 counts as one that can't be read.
 - A disk that holds nothing can still fail, and so counts in the combinations. Losing a piece of size
   0 still counts as a loss.
-- Compared maps may have different pieces. If their total sizes differ, a note says so.
+- A map has no end marker, and maps of different pieces may be compared. If their total sizes differ,
+  a note says so.

@@ -34,6 +34,9 @@ piece.
 
     Note: no piece is on 3 disks (// old shelf).
 
+A map has no end marker, so one that was cut short can't be detected, and maps of different pieces
+may be compared. The heading's count of pieces is the thing to check.
+
 ## The report
 
 For `examples/copies.map --up-to 3`, it includes:
