@@ -117,6 +117,8 @@ fn split_line(number: Int, source: Str) -> Line {
   var words = List<Str>()
   for word in source.words() {
     invariant words + _rest.remaining() == source.word_list()
+
+    // So the word that stops the loop is the first that begins a comment.
     invariant every done in words { not done.starts_with("#") }
 
     if word.starts_with("#") { break }

@@ -32,6 +32,8 @@ proof fn ones_from(word: u64, from: Int, end: Int) {
 
   if from + 1 < end {
     ones_from(word, from + 1, end)
+
+    // Dropping the lowest bit leaves the bits that were just counted.
     prove (word >> from) >> 1 == word >> (from + 1) by bits
   } else {
     prove (word >> from) >> 1 == 0 by bits

@@ -10,6 +10,8 @@ proof fn same_shape_same_counts(shape: Shape, exposure: Exposure, named: [Int], 
 
   others = disks.filter(disk => not named.has(disk))
   prove is_permutation(disks, named + others)
+
+  // Reordering the disks only reorders how many fragments each holds.
   permutation_map(disks, named + others, disk => occurrences(exposure.disks, disk))
   prove (named + others).map(disk => occurrences(exposure.disks, disk))
     == named.map(disk => occurrences(exposure.disks, disk))
