@@ -18,19 +18,29 @@ None.
    with a dead rack as one, for any k within the limit.
 9. Unless the report says that it could, a higher limit never changes a winner.
 10. Every disk that holds nothing is named in the note, and no other disk is.
+11. The true chance of losing something, over every outcome, is never outside the printed range, and
+    a higher limit never widens the range.
+12. A map that's called safer really has the lower true chance, whichever file comes first.
 
 ## Other rules
-- A dead rack's disks don't count toward the limit: the rack is dead, and then that many disks fail
-  in the other racks. One rack is dead at a time.
-- A chance is the share of combinations that lose something, given that exactly that many disks fail.
-  With racks of unequal size, "any one rack" weighs each combination of a rack and other disks
-  equally, and not each rack.
+- In the tables of combinations, the warnings and `Better:` or `Tie:`, one rack is dead at a time. Its
+  disks don't count toward the limit: the rack is dead, and then that many disks fail in the others.
+- In those tables, a chance is the share of combinations that lose something, given that exactly that
+  many disks fail. With racks of unequal size, "any one rack" weighs each combination of a rack and
+  other disks equally, and not each rack.
+- In the overall chance of loss, any number of racks may be dead, and each is one failure toward the
+  limit, whatever its own disks did.
+- The overall chance is printed if either option is given, even as 0. A chance's 40 characters include
+  any `%`. It may have leading zeros, and a fraction needn't be in lowest terms.
+- "Most at risk" names the first three of its pieces in the file's order. Its count, and the limit in
+  "Not counted", have commas from 1,000 up, as a heading's counts do.
+- The line that says which map is safer comes last, after any note about sizes.
 - The expected amount lost never decides a comparison or breaks a tie.
-- A tie has no note about the limit, though a higher limit may break it.
+- A `Tie:` has no note about the limit, though a higher limit may break it.
 - There's at most one warning for no dead rack, and one for each rack. It gives a smallest set of
   disks, and names the first three pieces that the set destroys.
-- A table stops when the disks run out, whatever the limit. A row of "any one rack" leaves out a rack
-  that has too few disks outside it.
+- A table of combinations stops when the disks run out, whatever the limit. A row of "any one rack"
+  leaves out a rack that has too few disks outside it.
 - A decimal is cut off, never rounded, after four significant digits or its first decimal place,
   whichever is later. It ends in "..." if digits were cut.
 - Lines of a map may come in any order. A name is any word with no control characters or marks
