@@ -6,6 +6,9 @@ import ./fraction { Fraction }
 pub data Chance { failing: Nat, total: Nat }
   where not total.is_zero() and failing.compare(total) <= 0
 
+// Every disk and every rack fails independently of all the others.
+pub data Chances { disk: Chance, rack: Chance }
+
 const max_characters = 40
 
 pub Chance is Shown {
@@ -23,6 +26,22 @@ pub Chance is FromText {
 pub fn Chance.zero() -> Chance { Chance { failing: Nat.zero(), total: Nat.from_u64(1) } }
 
 pub fn Chance.fraction(self) -> Fraction { Fraction { numerator: @failing, denominator: @total } }
+
+pub fn Chance.lasting(self) -> Nat {
+  @total.checked_sub(@failing) else panic("a chance is at most 1")
+}
+
+// The chance that a given `failed` of `count` fail and the rest don't, out of `total` ^ `count`.
+pub fn Chance.of_just(self, failed: Size, count: Size) -> Nat {
+  require failed <= count
+
+  @failing.pow(failed).mul(@lasting().pow(count - failed))
+}
+
+// Every outcome of this many disks and racks has a chance that's a whole number out of this.
+pub fn Chances.certainty(self, disk_count: Size, rack_count: Size) -> Nat {
+  @disk.total.pow(disk_count).mul(@rack.total.pow(rack_count))
+}
 
 fn parse(text: Str) -> Chance? {
   if text.cut('/') is (top, some(bottom)) {

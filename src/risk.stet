@@ -200,6 +200,19 @@ fn rows_with_dead(placement: Placement, dead: [Disk], limit: Size) -> List<Row> 
   })
 }
 
+// Returns just the losing counts of those rows, which is much quicker with several dead racks.
+pub fn losing_with_dead(placement: Placement, dead: [Disk], limit: Size) -> List<Nat> {
+  disks = numbered(placement.disk_names.size).filter(disk => not dead.has(disk))
+  most_failures = min(limit, disks.size)
+  if placement.pieces.any(piece => piece.is_lost(dead, [])) {
+    return counting.combinations(disks.size, most_failures)
+  }
+
+  if most_failures == 0 { return [Nat.zero()] }
+  exposures = placement.pieces.filter_map(piece => exposure_of(piece, dead))
+  counting.count_losing(exposures, disks, most_failures)
+}
+
 fn add_size(edit size_by_shape: Map<Shape, Nat>, shape: Shape, size: Nat) {
   claim every other, _ in size_by_shape { other == shape or (old size_by_shape).has(other) }
   claim every disk_count: Size {
