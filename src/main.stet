@@ -3,21 +3,37 @@ import cli
 import io
 import printf
 import system
+import ./chance { Chance, Chances }
 import ./comparison
 import ./map_file
+import ./overall { Outlook }
 import ./placement { Placement }
 import ./report
-import ./risk
+import ./risk { Assessment }
 
 // Counts the combinations of disk failures that lose data.
 data Options {
-  map: cli.File,     // the racks, and where each piece of data lives
-  other: cli.File?,  // another placement on the same disks, to compare with it
-  up_to: Size = 4,   // the most disks that fail at once
-  each_rack: Bool,   // also print a table for each dead rack
+  map: cli.File,         // the racks, and where each piece of data lives
+  other: cli.File?,      // another placement on the same disks, to compare with it
+  up_to: Size = 4,       // the most disks that fail at once
+  each_rack: Bool,       // also print a table for each dead rack
+  disk_chance: Chance?,  // the chance that each disk fails, such as 0.001, 0.1% or 1/18250
+  rack_chance: Chance?,  // the same for each rack; either one adds an overall chance of loss
 }
 
-Options is cli.Cli { map as "MAP", other as "OTHER", up_to as "-n --up-to N" }
+Options is cli.Cli {
+  map as "MAP",
+  other as "OTHER",
+  up_to as "-n --up-to N",
+  disk_chance as "--disk-chance P",
+  rack_chance as "--rack-chance Q"
+}
+
+// If only one chance is given, the other is 0.
+fn Options.chances(self) -> Chances? {
+  if @disk_chance is none and @rack_chance is none { return none }
+  Chances { disk: @disk_chance else Chance.zero(), rack: @rack_chance else Chance.zero() }
+}
 
 type Failure { exit_code: u8, message: Text }
 
@@ -46,8 +62,12 @@ fn load(file: cli.File) -> Placement {
   }
 }
 
+fn outlook_of(placement: Placement, assessment: Assessment, options: Options) -> Outlook? {
+  overall.assess(placement, assessment, try options.chances(), options.up_to)
+}
+
 fn report_on_one(options: Options) -> Text {
-  claim before report.of_placement(title, shown, risks, _) {
+  claim before report.of_placement(title, shown, risks, _, _) {
     last load(options.map) returned loaded
       and title == name_of(options.map)
       and shown == loaded
@@ -58,12 +78,13 @@ fn report_on_one(options: Options) -> Text {
 
   placement = load(options.map)
   assessment = risk.assess(placement, options.up_to)
-  report.of_placement(name_of(options.map), placement, assessment, options.each_rack)
+  outlook = outlook_of(placement, assessment, options)
+  report.of_placement(name_of(options.map), placement, assessment, options.each_rack, outlook)
 }
 
 fn report_on_two(options: Options, other: cli.File) -> Text {
   // Each file's tables and warnings are under its own name.
-  claim before report.of_placement(title, shown, risks, _) {
+  claim before report.of_placement(title, shown, risks, _, _) {
     risks.describes(shown, options.up_to)
       and any load(file) returned loaded { title == name_of(file) and shown == loaded }
   }
@@ -96,9 +117,11 @@ fn report_on_two(options: Options, other: cli.File) -> Text {
   proof comparison.contests_are_the_placements_own(
     first, second, first_risk, second_risk, options.up_to,
   )
+  first_outlook = outlook_of(first, first_risk, options)
+  second_outlook = outlook_of(second, second_risk, options)
   sections = [
-    report.of_placement(names.first, first, first_risk, options.each_rack),
-    report.of_placement(names.second, second, second_risk, options.each_rack),
+    report.of_placement(names.first, first, first_risk, options.each_rack, first_outlook),
+    report.of_placement(names.second, second, second_risk, options.each_rack, second_outlook),
     report.of_comparison(names, contests, options.up_to),
   ]
   sections.join("\n") + report.size_note(first, second)

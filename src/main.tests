@@ -512,3 +512,163 @@ test "each map's note names every disk that holds nothing, and no other" (seed: 
     }
   })
 }
+
+// Runs the command on one map, and returns what the chances add to its report, after a blank line.
+fn added_by(chances: Str, map: Str, options: Str) -> Text {
+  write_file("site.map", map)
+  plain = run_command("site.map {options}").stdout
+  run = run_command("site.map {options} {chances}")
+  expect run.exit_code == 0 and run.stderr == ""
+  run.stdout.strip_prefix("{plain}\n") else panic("the rest of the report has changed")
+}
+
+const mail = four_disks + "piece mail size 100 needs 1 on a1 b1\n"
+
+test "the chances add an overall chance of loss to the end of the report" with scenarios {
+  expected = """
+    If each disk fails with a chance of 10%, and each rack with 1%
+    dead racks  chance of loss
+             0  0.7938...%
+             1  0.1782%
+             2  0.01%
+    Not counted: more than 2 failures, with a chance of 0.3824...%
+    Chance of loss: at least 0.9820...%, at most 1.364...%
+    Expected amount lost: 1.188...
+    Most at risk: 1 piece (mail), with a chance of 1.188...%
+
+    """
+  with_tool(() => {
+    expect added_by("--disk-chance 0.1 --rack-chance 1%", mail, "--up-to 2") == expected
+  })
+}
+
+test "uneven racks and doubled fragments get exact chances, however small" with scenarios {
+  site = """
+    rack a holds a1
+    rack b holds b1 b2
+    rack c holds c1 c2 c3 c4
+    piece mail size 200 needs 1 on a1 b1 c1
+    piece video size 900 needs 3 on a1 b2 c2 c2 c3
+    piece index size 0 needs 2 on b1 b2 c4
+    """
+  expected = """
+    If each disk fails with a chance of 0.005479...%, and each rack with 0.01%
+    dead racks  chance of loss
+             0  0.000001800...%
+             1  0.01999...%
+             2  0.000002999...%
+             3  0.0000000001%
+    Not counted: more than 3 failures, with a chance of 0.0000000000001035...%
+    Chance of loss: at least 0.02000...%, at most 0.02000...%
+    Expected amount lost: 0.09001...
+    Most at risk: 2 pieces (video index), with a chance of 0.01000...%
+
+    """
+  with_tool(() => {
+    expect added_by("--disk-chance 1/18250 --rack-chance 0.01%", site, "--up-to 3 --each-rack")
+      == expected
+  })
+}
+
+test "with only a rack's chance, disks never fail, and a loss beyond the limit still shows"
+    with scenarios {
+  site = """
+    rack a holds a1 a2
+    rack b holds b1 b2
+    rack c holds c1 c2
+    piece logs size 7 needs 1 on a1 a2 b1 b2
+    """
+  expected = """
+    If each disk fails with a chance of 0%, and each rack with 33.33...%
+    dead racks  chance of loss
+             0  0%
+             1  0%
+    Not counted: more than 1 failure, with a chance of 25.92...%
+    Chance of loss: at least 0%, at most 25.92...%
+    Expected amount lost: 0.7777...
+    Most at risk: 1 piece (logs), with a chance of 11.11...%
+
+    """
+  with_tool(() => {
+    expect added_by("--rack-chance 1/3", site, "--up-to 1") == expected
+  })
+}
+
+test "with only a disk's chance, racks never fail, and a near certainty isn't 100%" with scenarios {
+  site = """
+    rack a holds a1 a2
+    rack b holds b1 b2
+    piece safe size 50 needs 1 on a1 a2 b1
+    piece t size 1 needs 1 on a1 b1
+    piece s size 2 needs 1 on b2 a2
+    piece r size 0 needs 1 on a1 a2
+    piece q size 4 needs 1 on a1 b1
+    """
+  expected = """
+    If each disk fails with a chance of 99.99...%, and each rack with 0%
+    dead racks  chance of loss
+             0  99.99...%
+             1  0%
+             2  0%
+    Not counted: more than 4 failures, with a chance of 0%
+    Chance of loss: at least 99.99...%, at most 99.99...%
+    Expected amount lost: 56.99...
+    Most at risk: 4 pieces (t s r ...), with a chance of 99.99...%
+
+    """
+  with_tool(() => {
+    expect added_by("--disk-chance 99.999%", site, "--up-to 4") == expected
+  })
+}
+
+test "at chances of 0 every line is printed, but no piece is most at risk" with scenarios {
+  expected = """
+    If each disk fails with a chance of 0%, and each rack with 0%
+    dead racks  chance of loss
+             0  0%
+             1  0%
+             2  0%
+    Not counted: more than 4 failures, with a chance of 0%
+    Chance of loss: at least 0%, at most 0%
+    Expected amount lost: 0
+
+    """
+  with_tool(() => {
+    chances = each("--disk-chance 0 --rack-chance 0%", "--disk-chance 0", "--rack-chance 0/7")
+    expect added_by(chances, mail, "--up-to 4") == expected
+  })
+}
+
+test "a certain loss is uncounted at a limit of 0, and counted at a huge one" with scenarios {
+  uncounted = """
+    If each disk fails with a chance of 100%, and each rack with 100%
+    dead racks  chance of loss
+             0  0%
+    Not counted: more than 0 failures, with a chance of 100%
+    Chance of loss: at least 0%, at most 100%
+    Expected amount lost: 100
+    Most at risk: 1 piece (mail), with a chance of 100%
+
+    """
+  counted = """
+             2  100%
+    Not counted: more than 1,000,000,000,000 failures, with a chance of 0%
+    Chance of loss: at least 100%, at most 100%
+    """
+  with_tool(() => {
+    chances = "--disk-chance 1 --rack-chance 1"
+    expect added_by(chances, mail, "--up-to 0") == uncounted
+    expect added_by(chances, mail, "--up-to 1000000000000").contains(counted)
+  })
+}
+
+test "a wrong chance gets a message that names its option, and no report" with scenarios {
+  (option, other) = each(("--disk-chance", "--rack-chance"), ("--rack-chance", "--disk-chance"))
+  with_tool(() => {
+    for wrong in ["100.01%", "1e-3", ".5", "1/0", "-0.1", "-x", "", "0.{"0".repeat(38)}1"] {
+      run = run_command("across {other} 0.1 {option} {wrong}")
+      expect run.exit_code == 2 and run.stdout == ""
+      expect run.stderr.contains(option) and not run.stderr.contains(other)
+    }
+  })
+}

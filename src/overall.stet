@@ -7,6 +7,7 @@ import parallel
 import ./chance { Chances }
 import ./counting
 import ./fraction { Fraction }
+import ./piece_risk { PieceRisks }
 import ./placement { Placement }
 import ./risk { Assessment }
 
@@ -15,6 +16,24 @@ pub data Range {
   uncounted: Fraction,            // the chance of more failures than the limit
   at_least: Fraction,
   at_most: Fraction,
+}
+
+// All that's said of one placement at some chances.
+pub data Outlook { chances: Chances, limit: Size, range: Range, pieces: PieceRisks }
+
+// `assessment` has to be the placement's, at the same limit.
+pub fn assess(
+  placement: Placement,
+  assessment: Assessment,
+  chances: Chances,
+  limit: Size,
+) -> Outlook {
+  Outlook {
+    chances,
+    limit,
+    range: range(placement, assessment, chances, limit),
+    pieces: piece_risk.assess(placement, chances),
+  }
 }
 
 // The chance of some counted outcomes, and of those among them that lose something.
@@ -30,8 +49,7 @@ fn Weights.times(self, factor: Nat) -> Weights {
 
 type Site { placement: Placement, assessment: read Assessment, chances: Chances, limit: Size }
 
-// `assessment` has to be the placement's, at the same limit.
-pub fn range(placement: Placement, assessment: Assessment, chances: Chances, limit: Size) -> Range {
+fn range(placement: Placement, assessment: Assessment, chances: Chances, limit: Size) -> Range {
   site = Site { placement: placement.with_pieces_merged(), assessment, chances, limit }
   rows = parallel.filled_by(min(limit, placement.racks.size) + 1, dead => site.row(dead))
   var total = Weights {}

@@ -2,7 +2,8 @@
 import unicode
 import ./comparison { Contest, Side }
 import ./fraction { Fraction }
-import ./placement { Disk, Placement }
+import ./overall { Outlook }
+import ./placement { Disk, Piece, Placement }
 import ./risk { Assessment, Row }
 import ./witness { Loss }
 
@@ -13,6 +14,7 @@ pub fn of_placement(
   placement: Placement,
   assessment: Assessment,
   shows_each_rack: Bool,
+  outlook: Outlook?,
 ) -> Text {
   var text = heading(name, placement) + empty_disks_note(placement)
   text.add(risk_table("No dead rack", assessment.no_rack.rows))
@@ -24,7 +26,9 @@ pub fn of_placement(
     }
   }
 
-  text + "\n" + warnings(placement, assessment)
+  text.add("\n" + warnings(placement, assessment))
+  if outlook is some(known) { text.add("\n" + outlook_text(known)) }
+  text
 }
 
 fn heading(name: Str, placement: Placement) -> Text {
@@ -84,11 +88,35 @@ fn warning(placement: Placement, dead_rack: Str?, loss: Loss) -> Text {
   var causes = List<Text>()
   if dead_rack is some(name) { causes.push("rack {name}") }
   if not loss.failed.is_empty() { causes.push(disks_text(placement, loss.failed.sorted())) }
+  "Warning: losing {causes.join(" and ")} destroys {pieces_text(loss.pieces)}\n"
+}
 
-  var pieces = loss.pieces.first_items(max_pieces_named).map(piece => piece.name)
-  if loss.pieces.size > max_pieces_named { pieces.push("...") }
-  lost = "{loss.pieces.size.with_noun("piece")} ({pieces.join(" ")})"
-  "Warning: losing {causes.join(" and ")} destroys {lost}\n"
+fn pieces_text(pieces: [Piece]) -> Text {
+  var names = pieces.first_items(max_pieces_named).map(piece => piece.name)
+  if pieces.size > max_pieces_named { names.push("...") }
+  "{pieces.size.with_noun("piece")} ({names.join(" ")})"
+}
+
+fn outlook_text(outlook: Outlook) -> Text {
+  Outlook { chances, limit, range, pieces } = outlook
+  var cells: List<List<Text>> = [["dead racks", "chance of loss"]]
+  for dead, chance in range.by_dead_racks { cells.push(["{dead}", chance.percent()]) }
+
+  (disk, rack) = (chances.disk.fraction().percent(), chances.rack.fraction().percent())
+  var text = "If each disk fails with a chance of {disk}, and each rack with {rack}\n"
+  text.add(unicode.format_table(cells, [:right]))
+
+  failures = limit.with_noun("failure")
+  text.add("Not counted: more than {failures}, with a chance of {range.uncounted.percent()}\n")
+  (at_least, at_most) = (range.at_least.percent(), range.at_most.percent())
+  text.add("Chance of loss: at least {at_least}, at most {at_most}\n")
+  text.add("Expected amount lost: {pieces.expected_loss.decimal()}\n")
+  if not pieces.most_at_risk.is_empty() {
+    named = pieces_text(pieces.most_at_risk)
+    text.add("Most at risk: {named}, with a chance of {pieces.highest_chance.percent()}\n")
+  }
+
+  text
 }
 
 // What the two placements are called.
