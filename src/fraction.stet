@@ -5,6 +5,11 @@ pub data Fraction { numerator: Nat, denominator: Nat } where not denominator.is_
 
 const significant_digits = 4
 
+// Returns -1, 0 or 1 if this is less than, equal to or greater than the other.
+pub fn Fraction.compare(self, other: Fraction) -> Int {
+  @numerator.mul(other.denominator).compare(other.numerator.mul(@denominator))
+}
+
 // Writes the fraction in lowest terms, as in "3/220", or as a whole number.
 pub fn Fraction.exact(self) -> Text {
   claim any same: Fraction {

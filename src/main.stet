@@ -124,7 +124,12 @@ fn report_on_two(options: Options, other: cli.File) -> Text {
     report.of_placement(names.second, second, second_risk, options.each_rack, second_outlook),
     report.of_comparison(names, contests, options.up_to),
   ]
-  sections.join("\n") + report.size_note(first, second)
+  var text = sections.join("\n") + report.size_note(first, second)
+  if first_outlook is some(ours) and second_outlook is some(theirs) {
+    text.add(report.safety_text(names, overall.compare(ours.range, theirs.range)))
+  }
+
+  text
 }
 
 fn run(options: Options) {

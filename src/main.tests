@@ -1,6 +1,7 @@
 // These tests run the real main on a simulated machine.
 import random
 import server/scenarios { CommandResult, run_command, start_command, write_file }
+import ./chance_model { Outcome, weight_of }
 import ./model { Tally, World }
 
 const racks = "rack east holds e1 e2\nrack west holds w1 w2\n"
@@ -671,4 +672,106 @@ test "a wrong chance gets a message that names its option, and no report" with s
       expect run.stderr.contains(option) and not run.stderr.contains(other)
     }
   })
+}
+
+// Compares two maps, and returns the line that the chances add to the comparison. Each map's own
+// report has to be what it is alone.
+fn safety(first: (Str, Str), second: (Str, Str), limit: Int, chances: Str) -> Text {
+  plain = "Combinations that lose data\n" + compare(first, second, limit)
+  options = "--up-to {limit} {chances}"
+  reports = [first.0, second.0].map(name => run_command("{name} {options}").stdout)
+  run = run_command("{first.0} {second.0} {options}")
+  expect run.exit_code == 0
+  run.stdout.strip_prefix((reports + [plain]).join("\n")) else panic("the reports have changed")
+}
+
+const too_close = "Too close to call at these chances: raise the limit.\n"
+const equally_safe = "Equally safe at these chances.\n"
+
+const three_unevenly = six_disks + """
+  piece p size 5 needs 1 on a1 b1 b2
+  piece q size 5 needs 1 on a1 a2 b1
+  piece r size 6 needs 1 on a3 b2 b3
+  """
+
+test "the safer map may not be the better one, and its line comes last" with scenarios {
+  two: (Str, Str) = ("two.map", two_copies)
+  three: (Str, Str) = ("three.map", three_unevenly)
+  chances = "--disk-chance 0.001 --rack-chance 0.002"
+  with_tool(() => {
+    expect compare(two, three, 3).contains("\nBetter: three.map, ")
+    expect compare(two, three, 3).ends_with("different amounts of data, 15 and 16.\n")
+    expect safety(two, three, 3, chances) == "Safer at these chances: two.map.\n"
+    expect safety(three, two, 3, chances) == "Safer at these chances: two.map.\n"
+    expect added_by(chances, two_copies, "--up-to 3")
+      .contains("\nChance of loss: at least 0.0008987...%, at most 0.0008988...%\n")
+    expect added_by(chances, three_unevenly, "--up-to 3")
+      .contains("\nChance of loss: at least 0.0009990...%, at most 0.0009990...%\n")
+  })
+}
+
+test "ranges that overlap are too close to call, until the limit is raised" with scenarios {
+  two: (Str, Str) = ("two.map", two_copies)
+  three: (Str, Str) = ("three.map", three_unevenly)
+  with_tool(() => {
+    expect safety(two, three, 2, "--disk-chance 20%") == too_close
+    expect safety(two, three, 4, "--disk-chance 20%") == "Safer at these chances: three.map.\n"
+    expect added_by("--disk-chance 20%", two_copies, "--up-to 2")
+      .contains("9.888%\nChance of loss: at least 1.638...%, at most 11.52...%\n")
+    expect added_by("--disk-chance 20%", three_unevenly, "--up-to 2")
+      .contains("9.888%\nChance of loss: at least 0%, at most 9.888%\n")
+  })
+}
+
+test "maps are equally safe only if nothing that can happen is uncounted" with scenarios {
+  moved = mail.replace("on a1 b1", "on a2 b2")
+  left: (Str, Str) = ("left.map", mail)
+  right: (Str, Str) = ("right.map", moved)
+  with_tool(() => {
+    expect safety(left, right, 4, "--disk-chance 0 --rack-chance 0%") == equally_safe
+    expect safety(left, right, 4, "--disk-chance 0.1 --rack-chance 0.1") == equally_safe
+    expect safety(left, right, 3, "--disk-chance 0.1 --rack-chance 0.1") == too_close
+    expect safety(left, right, 2, "--rack-chance 0.1") == equally_safe
+  })
+}
+
+test "ranges are compared by their exact ends, and those that only touch are too close"
+    with scenarios {
+  one = ("one.map", "rack a holds a1 a2\npiece p size 1 needs 1 on a1")
+  both = ("both.map", "rack a holds a1 a2\npiece p size 1 needs 1 on a1 a2")
+  with_tool(() => {
+    // At a half, the ranges are from 0% to 25%, and from 25% to 50%.
+    expect safety(one, both, 1, "--disk-chance 0.5") == too_close
+    expect safety(one, both, 1, "--disk-chance 0.4{"9".repeat(37)}")
+      == "Safer at these chances: both.map.\n"
+  })
+}
+
+test "the last line is the model's, and a map that's called safer is" (seed: u64, step: u8)
+    with scenarios {
+  set_time_limit(120s)
+  (one, rates) = (chance_model.random_world(seed), chance_model.random_rates(seed))
+  two = one.with_pieces_moved(Int(step))
+  limit = Int(seed % 9)
+  (ours, theirs) = (chance_model.outcomes(one, rates), chance_model.outcomes(two, rates))
+  uncounted = weight_of(ours, each => each.failures > limit)
+  lead = counted_loss(theirs, limit) - counted_loss(ours, limit)
+  true_lead = weight_of(theirs, each => each.loses()) - weight_of(ours, each => each.loses())
+  chances = "--disk-chance {rates.disk.written()} --rack-chance {rates.rack.written()}"
+  with_tool(() => {
+    line = safety(("one", one.map_text()), ("two", two.map_text()), limit, chances)
+    if lead > uncounted {
+      expect line == "Safer at these chances: one.\n" and true_lead > 0
+    } else if -lead > uncounted {
+      expect line == "Safer at these chances: two.\n" and true_lead < 0
+    } else if uncounted == 0 {
+      expect line == equally_safe and true_lead == 0
+    } else {
+      expect line == too_close
+    }
+  })
+}
+
+fn counted_loss(all: [Outcome], limit: Int) -> Int {
+  weight_of(all, each => each.failures <= limit and each.loses())
 }

@@ -5,6 +5,7 @@
 import big { Nat }
 import parallel
 import ./chance { Chances }
+import ./comparison { Side }
 import ./counting
 import ./fraction { Fraction }
 import ./piece_risk { PieceRisks }
@@ -33,6 +34,21 @@ pub fn assess(
     limit,
     range: range(placement, assessment, chances, limit),
     pieces: piece_risk.assess(placement, chances),
+  }
+}
+
+pub type Safety = safer(Side) | equal | too_close
+
+// Ranges that overlap, or only touch, don't show which true chance is the lower.
+pub fn compare(first: Range, second: Range) -> Safety {
+  if first.at_most.compare(second.at_least) < 0 { return :safer(:first) }
+  if second.at_most.compare(first.at_least) < 0 { return :safer(:second) }
+
+  // Ranges that are single points, and neither below the other, are the same point.
+  if first.uncounted.numerator.is_zero() and second.uncounted.numerator.is_zero() {
+    :equal
+  } else {
+    :too_close
   }
 }
 

@@ -2,7 +2,7 @@
 import unicode
 import ./comparison { Contest, Side }
 import ./fraction { Fraction }
-import ./overall { Outlook }
+import ./overall { Outlook, Safety }
 import ./placement { Disk, Piece, Placement }
 import ./risk { Assessment, Row }
 import ./witness { Loss }
@@ -174,4 +174,12 @@ pub fn size_note(first: Placement, second: Placement) -> Text {
   (first_size, second_size) = (first.total_size(), second.total_size())
   if first_size == second_size { return "" }
   "Note: the maps hold different amounts of data, {first_size} and {second_size}.\n"
+}
+
+pub fn safety_text(names: Names, safety: Safety) -> Text {
+  match safety {
+    :safer(side) => "Safer at these chances: {names.of_side(side)}.\n"
+    :equal => "Equally safe at these chances.\n"
+    :too_close => "Too close to call at these chances: raise the limit.\n"
+  }
 }
