@@ -20,6 +20,11 @@ pub spec fn Exposure.is_lost(self, failed: [Int]) -> Bool {
   @disks.count(disk => failed.has(disk)) > @spare
 }
 
+// Returns false only if no set of this many disks, or of fewer, loses the piece.
+pub fn Exposure.may_be_lost(self, failures: Size) -> Bool {
+  @disks.any(disk => failures * @disks.count(other => other == disk) > @spare)
+}
+
 // How many combinations of k of the disks lose at least one of the pieces.
 pub spec fn losing(exposures: [Exposure], disks: [Int], k: Int) -> Int {
   choices(disks, k).count(failed => exposures.any(exposure => exposure.is_lost(failed)))

@@ -55,8 +55,16 @@ pub fn compare(first: Range, second: Range) -> Safety {
 // The chance of some counted outcomes, and of those among them that lose something.
 type Weights { counted: Nat = Nat.zero(), losing: Nat = Nat.zero() }
 
-fn Weights.plus(self, other: Weights) -> Weights {
-  Weights { counted: @counted.add(other.counted), losing: @losing.add(other.losing) }
+fn sum(parts: [Weights]) -> Weights {
+  var total = Weights {}
+  for part in parts {
+    total = Weights {
+      counted: total.counted.add(part.counted),
+      losing: total.losing.add(part.losing),
+    }
+  }
+
+  total
 }
 
 fn Weights.times(self, factor: Nat) -> Weights {
@@ -67,10 +75,8 @@ type Site { placement: Placement, assessment: read Assessment, chances: Chances,
 
 fn range(placement: Placement, assessment: Assessment, chances: Chances, limit: Size) -> Range {
   site = Site { placement: placement.with_pieces_merged(), assessment, chances, limit }
-  rows = parallel.filled_by(min(limit, placement.racks.size) + 1, dead => site.row(dead))
-  var total = Weights {}
-  for row in rows { total = total.plus(row) }
-
+  rows = List.filled_by(min(limit, placement.racks.size) + 1, dead => site.row(dead))
+  total = sum(rows)
   denominator = chances.certainty(placement.disk_names.size, placement.racks.size)
   uncounted = denominator.checked_sub(total.counted) else panic("no outcome is counted twice")
   Range {
@@ -92,13 +98,10 @@ fn Site.row(self, dead_count: Size) -> Weights {
 // Adds up the ways for `more` of the racks from `first` on to join those that are dead.
 fn Site.with_more_dead(self, dead_racks: [Size], first: Size, more: Size) -> Weights {
   if more == 0 { return @with_dead(dead_racks) }
-
-  var total = Weights {}
-  for next in first..@placement.racks.size - more + 1 {
-    total = total.plus(@with_more_dead(dead_racks + [next], next + 1, more - 1))
-  }
-
-  total
+  sum(parallel.filled_by(@placement.racks.size - first - more + 1, skipped => {
+    next = first + skipped
+    @with_more_dead(dead_racks + [next], next + 1, more - 1)
+  }))
 }
 
 // Weighs what the disks may do, given that just these racks are dead.
@@ -115,12 +118,11 @@ fn Site.with_dead(self, dead_racks: [Size]) -> Weights {
     else => risk.losing_with_dead(@placement, dead, most_failures)
   }
 
-  var total = Weights {}
-  for failed in 0..most_failures + 1 {
+  by_failures = List.filled_by(most_failures + 1, failed => {
     counts = Weights { counted: combinations[failed], losing: losing[failed] }
-    total = total.plus(counts.times(@chances.disk.of_just(failed, others)))
-  }
+    counts.times(@chances.disk.of_just(failed, others))
+  })
 
   // It makes no difference what a dead rack's own disks did.
-  total.times(@chances.disk.total.pow(dead.size))
+  sum(by_failures).times(@chances.disk.total.pow(dead.size))
 }

@@ -209,7 +209,12 @@ pub fn losing_with_dead(placement: Placement, dead: [Disk], limit: Size) -> List
   }
 
   if most_failures == 0 { return [Nat.zero()] }
-  exposures = placement.pieces.filter_map(piece => exposure_of(piece, dead))
+  var exposures = List<Exposure>()
+  for piece in placement.pieces {
+    exposure = exposure_of(piece, dead) else panic("no piece is lost yet")
+    if exposure.may_be_lost(most_failures) { exposures.push(exposure) }
+  }
+
   counting.count_losing(exposures, disks, most_failures)
 }
 

@@ -78,3 +78,25 @@ losing=$((combinations - 9 * 9 * 9 * 9 * 9 * 9 * 9 * 9 * 9 * 9))
 expect_row " 10 $combinations $losing "
 expect_row " 10 $((10 * combinations)) $((10 * losing)) "
 expect_row 'Warning: losing rack r9 and 2 disks (a0 a1) destroys 1 piece (a)'
+
+# The overall chances on a thousand scattered pieces come from a separate program too.
+scattered 1000 2 7 > thousand
+"$PROGRAM" thousand --disk-chance 1% --rack-chance 0.1% > out
+expect_row ' 1 0.005722...%'
+expect_row ' 2 0.001335...%'
+expect_row ' 3 0.000001946...%'
+expect_row ' 4 0.000000001274...%'
+expect_row 'Not counted: more than 4 failures, with a chance of 0.01231...%'
+expect_row 'Chance of loss: at least 0.007060...%, at most 0.01937...%'
+expect_row 'Expected amount lost: 0.0004731...'
+expect_row 'Most at risk: 2 pieces (p760 p840), with a chance of 0.002185...%'
+
+"$PROGRAM" copies thousand --disk-chance 1/18250 --rack-chance 0.01% > out
+expect_row 'Chance of loss: at least 0.05998...%, at most 0.05998...%'
+expect_row 'Most at risk: 17 pieces (p69 p72 p228 ...), with a chance of 0.01000...%'
+expect_row 'Safer at these chances: thousand.'
+
+# With j dead racks, the six groups are independent, and each survives up to 2 - j failed disks.
+"$PROGRAM" groups --up-to 60 --disk-chance 1% --rack-chance 0.1% > out
+expect_row 'Not counted: more than 60 failures, with a chance of 0%'
+expect_row 'Chance of loss: at least 0.08958...%, at most 0.08958...%'
