@@ -1,6 +1,9 @@
 // The chance that one disk or one rack fails, and how it's written.
-import big { Nat }
+import big { Nat, power }
+import ./choices { choices, subsets }
 import ./fraction { Fraction }
+
+part proofs/chance
 
 // It fails in `failing` out of every `total` periods, and lasts through the others.
 pub data Chance { failing: Nat, total: Nat }
@@ -28,12 +31,24 @@ pub fn Chance.zero() -> Chance { Chance { failing: Nat.zero(), total: Nat.from_u
 pub fn Chance.fraction(self) -> Fraction { Fraction { numerator: @failing, denominator: @total } }
 
 pub fn Chance.lasting(self) -> Nat {
+  claim result.value() == @total.value() - @failing.value()
+
   @total.checked_sub(@failing) else panic("a chance is at most 1")
 }
 
 // The chance that a given `failed` of `count` fail and the rest don't, out of `total` ^ `count`.
+pub spec fn Chance.weight(self, failed: Int, count: Int) -> Int {
+  power(@failing.value(), failed) * power(@total.value() - @failing.value(), count - failed)
+}
+
+// Adds up a value over every set of the items that may fail, each times its weight.
+pub spec fn Chance.weigh(self, items: [Int], value: fn([Int]) -> Int) -> Int {
+  subsets(items).sum(failed => @weight(failed.size, items.size) * value(failed))
+}
+
 pub fn Chance.of_just(self, failed: Size, count: Size) -> Nat {
   require failed <= count
+  claim result.value() == @weight(failed, count)
 
   @failing.pow(failed).mul(@lasting().pow(count - failed))
 }

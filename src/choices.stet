@@ -12,6 +12,28 @@ pub spec fn choices(items: [Int], k: Int) -> List<List<Int>> {
   choices(items[1..], k - 1).map(rest => [items[0]] + rest) + choices(items[1..], k)
 }
 
+// Lists the sets of any number of the items, in the same way.
+pub spec fn subsets(items: [Int]) -> List<List<Int>> {
+  decreases items.size
+
+  if items.is_empty() { return [[]] }
+  subsets(items[1..]).map(rest => [items[0]] + rest) + subsets(items[1..])
+}
+
+// They're just the choices of each size, so each set is among them once.
+pub proof fn subsets_are_choices(items: [Int], k: Int) {
+  decreases items.size
+  claim subsets(items).filter(set => set.size == k) == choices(items, k)
+  claim every set in subsets(items) { set.size <= items.size }
+
+  if not items.is_empty() {
+    subsets_are_choices(items[1..], k - 1)
+    subsets_are_choices(items[1..], k)
+    prove subsets(items[1..]).map(rest => [items[0]] + rest).filter(set => set.size == k)
+      == subsets(items[1..]).filter(set => set.size == k - 1).map(rest => [items[0]] + rest)
+  }
+}
+
 pub spec fn has_no_repeats(items: [Int]) -> Bool {
   every item in items { items.count_of(item) == 1 }
 }
