@@ -20,8 +20,22 @@ pub spec fn Exposure.is_lost(self, failed: [Int]) -> Bool {
   @disks.count(disk => failed.has(disk)) > @spare
 }
 
+spec data Failed { disks: List<Int> }
+
+pub spec fn Exposure.survives_any(self, failures: Int) -> Bool {
+  every failed: Failed {
+    if has_no_repeats(failed.disks) and failed.disks.size <= failures { not @is_lost(failed.disks) }
+  }
+}
+
 // Returns false only if no set of this many disks, or of fewer, loses the piece.
 pub fn Exposure.may_be_lost(self, failures: Size) -> Bool {
+  claim result or @survives_any(failures)
+
+  proof if not @disks.any(disk => failures * occurrences(@disks, disk) > @spare) {
+    out_of_reach(self, failures)
+  }
+
   @disks.any(disk => failures * @disks.count(other => other == disk) > @spare)
 }
 

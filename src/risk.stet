@@ -1,7 +1,7 @@
 // Works out what a placement risks, for each number of failed disks.
 import big { Nat }
 import parallel
-import ./choices { choices, has_no_repeats }
+import ./choices { binomial, choices, has_no_repeats }
 import ./counting { Exposure }
 import ./fraction { Fraction }
 import ./placement {
@@ -202,17 +202,58 @@ fn rows_with_dead(placement: Placement, dead: [Disk], limit: Size) -> List<Row> 
 
 // Returns just the losing counts of those rows, which is much quicker with several dead racks.
 pub fn losing_with_dead(placement: Placement, dead: [Disk], limit: Size) -> List<Nat> {
+  claim result.size == min(limit, placement.disks_outside(dead).size) + 1
+  claim every k, count in result { count.value() == placement.losing(dead, k) }
+
   disks = numbered(placement.disk_names.size).filter(disk => not dead.has(disk))
+  prove disks == placement.disks_outside(dead)
+  proof disks_outside_differ(placement, dead)
   most_failures = min(limit, disks.size)
   if placement.pieces.any(piece => piece.is_lost(dead, [])) {
+    prove every k in 0..most_failures + 1 {
+      placement.losing(dead, k) == binomial(disks.size, k)
+    } by {
+      all_combinations_lose(placement, dead, k)
+    }
+
     return counting.combinations(disks.size, most_failures)
   }
 
+  proof choices.choices_at_the_ends(disks, 0)
   if most_failures == 0 { return [Nat.zero()] }
+
   var exposures = List<Exposure>()
-  for piece in placement.pieces {
+  for at, piece in placement.pieces {
+    invariant counting.are_on(exposures, disks)
+    invariant every k in 0..most_failures + 1 {
+      lose_together(placement.pieces[..at], dead, exposures, disks, k)
+    }
+
     exposure = exposure_of(piece, dead) else panic("no piece is lost yet")
+    spec (before, left) = (exposures, exposure)
+    prove counting.are_on([exposure], disks)
     if exposure.may_be_lost(most_failures) { exposures.push(exposure) }
+    prove every k in 0..most_failures + 1 {
+      lose_together(placement.pieces[..at] + [piece], dead, exposures, disks, k)
+    } by {
+      one_more_exposure(
+        placement.pieces[..at],
+        piece,
+        dead,
+        before,
+        left,
+        exposures,
+        disks,
+        k,
+        most_failures,
+      )
+    }
+  }
+
+  prove every k in 0..most_failures + 1 {
+    placement.losing(dead, k) == counting.losing(exposures, disks, k)
+  } by {
+    prove lose_together(placement.pieces, dead, exposures, disks, k)
   }
 
   counting.count_losing(exposures, disks, most_failures)

@@ -77,3 +77,46 @@ proof fn losing_in_any_order(exposures: [Exposure], a: [Int], b: [Int], k: Int) 
 
   choices.count_in_any_order(a, b, k, failed => exposures.any(exposure => exposure.is_lost(failed)))
 }
+
+proof fn out_of_reach(exposure: Exposure, failures: Int) {
+  require every disk in exposure.disks {
+    failures * occurrences(exposure.disks, disk) <= exposure.spare
+  }
+
+  claim exposure.survives_any(failures)
+
+  prove every failed: Failed {
+    if has_no_repeats(failed.disks) and 0 < failed.disks.size <= failures {
+      not exposure.is_lost(failed.disks)
+    }
+  } by {
+    choices.count_by_members(exposure.disks, failed.disks)
+    sum_scaled(
+      failed.disks,
+      failures,
+      disk => occurrences(exposure.disks, disk),
+      disk => failures * occurrences(exposure.disks, disk),
+    )
+    sum_bounds(
+      failed.disks,
+      disk => failures * occurrences(exposure.disks, disk),
+      0,
+      exposure.spare,
+    )
+    mul_monotonic(failed.disks.size, failures, exposure.spare)
+    scaling_keeps_order(
+      failed.disks.sum(disk => occurrences(exposure.disks, disk)),
+      exposure.spare,
+      failures,
+    )
+  }
+}
+
+pub proof fn survives_each_choice(exposure: Exposure, disks: [Int], k: Int, failures: Int) {
+  require exposure.survives_any(failures), has_no_repeats(disks), k <= failures
+  claim every failed in choices(disks, k) { not exposure.is_lost(failed) }
+
+  choices.choices_are_real(disks, k)
+  choices.choices_have_no_repeats(disks, k)
+  prove every failed in choices(disks, k) { not exposure.is_lost(Failed { disks: failed }.disks) }
+}

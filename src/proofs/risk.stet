@@ -89,6 +89,59 @@ proof fn exposures_count_alike(
   }
 }
 
+proof fn all_combinations_lose(placement: Placement, dead: [Int], k: Int) {
+  spec disks = placement.disks_outside(dead)
+
+  require any_lost(placement.pieces, dead, [])
+
+  claim placement.losing(dead, k) == binomial(disks.size, k)
+
+  choices.number_of_choices(disks, k)
+  piece = placement.pieces.first_where(each => each.has_too_few(dead, [])) else never
+  prove every failed in choices(disks, k) { piece.has_too_few(dead, failed) }
+  prove every failed in choices(disks, k) { any_lost(placement.pieces, dead, failed) }
+}
+
+// The same combinations of k of the disks lose some of the pieces, and some of the exposures.
+spec fn lose_together(
+  pieces: [Piece],
+  dead: [Int],
+  exposures: [Exposure],
+  disks: [Int],
+  k: Int,
+) -> Bool {
+  every failed in choices(disks, k) {
+    any_lost(pieces, dead, failed) == exposures.any(exposure => exposure.is_lost(failed))
+  }
+}
+
+proof fn one_more_exposure(
+  done: [Piece],
+  piece: Piece,
+  dead: [Int],
+  before: [Exposure],
+  exposure: Exposure,
+  after: [Exposure],
+  disks: [Int],
+  k: Int,
+  limit: Int,
+) {
+  require lose_together(done, dead, before, disks, k), has_no_repeats(disks), k <= limit
+  require after == before + [exposure] or (after == before and exposure.survives_any(limit))
+  require every outage: Outage {
+    piece.has_too_few(dead, outage.failed) == exposure.is_lost(outage.failed)
+  }
+
+  claim lose_together(done + [piece], dead, after, disks, k)
+
+  if exposure.survives_any(limit) { counting.survives_each_choice(exposure, disks, k, limit) }
+  prove every failed in choices(disks, k) {
+    piece.has_too_few(dead, failed) == exposure.is_lost(failed)
+  } by {
+    name_outage(Outage { dead, failed })
+  }
+}
+
 proof fn name_outage(outage: Outage) {
   claim any other: Outage { other.failed == outage.failed and other.dead == outage.dead }
 }
