@@ -5,8 +5,14 @@ pub data Fraction { numerator: Nat, denominator: Nat } where not denominator.is_
 
 const significant_digits = 4
 
+pub spec fn Fraction.is_below(self, other: Fraction) -> Bool {
+  @numerator.value() * other.denominator.value() < other.numerator.value() * @denominator.value()
+}
+
 // Returns -1, 0 or 1 if this is less than, equal to or greater than the other.
 pub fn Fraction.compare(self, other: Fraction) -> Int {
+  claim (result < 0) == @is_below(other) and (result > 0) == other.is_below(self)
+
   @numerator.mul(other.denominator).compare(other.numerator.mul(@denominator))
 }
 

@@ -62,16 +62,35 @@ fn load(file: cli.File) -> Placement {
   }
 }
 
+spec fn is_or_zero(chance: Chance, option: Chance?) -> Bool {
+  if option is some(given) { chance == given } else { chance.failing.value() == 0 }
+}
+
+// There's an outlook just if a chance was given, and it's at the chances and the limit that were.
+spec fn is_outlook_of(outlook: Outlook?, placement: Placement, options: Options) -> Bool {
+  known = outlook else return options.disk_chance is none and options.rack_chance is none
+  (options.disk_chance is not none or options.rack_chance is not none)
+    and is_or_zero(known.chances.disk, options.disk_chance)
+    and is_or_zero(known.chances.rack, options.rack_chance)
+    and known.limit == options.up_to
+    and known.range.describes(placement, known.chances, options.up_to)
+}
+
 fn outlook_of(placement: Placement, assessment: Assessment, options: Options) -> Outlook? {
+  proved require assessment.describes(placement, options.up_to)
+  claim is_outlook_of(result, placement, options)
+  claim if result is some(outlook) { outlook.chances == options.chances() }
+
   overall.assess(placement, assessment, try options.chances(), options.up_to)
 }
 
 fn report_on_one(options: Options) -> Text {
-  claim before report.of_placement(title, shown, risks, _, _) {
+  claim before report.of_placement(title, shown, risks, _, odds) {
     last load(options.map) returned loaded
       and title == name_of(options.map)
       and shown == loaded
       and risks.describes(loaded, options.up_to)
+      and is_outlook_of(odds, loaded, options)
   }
 
   claim if succeeds { report.of_placement returned result }
@@ -84,8 +103,9 @@ fn report_on_one(options: Options) -> Text {
 
 fn report_on_two(options: Options, other: cli.File) -> Text {
   // Each file's tables and warnings are under its own name.
-  claim before report.of_placement(title, shown, risks, _, _) {
+  claim before report.of_placement(title, shown, risks, _, odds) {
     risks.describes(shown, options.up_to)
+      and is_outlook_of(odds, shown, options)
       and any load(file) returned loaded { title == name_of(file) and shown == loaded }
   }
 
@@ -99,6 +119,18 @@ fn report_on_two(options: Options, other: cli.File) -> Text {
           other_file == other
             and comparison.have_same_disks(one, another)
             and comparison.are_contests_of(list, one, another, options.up_to)
+        }
+      }
+  }
+
+  // A file that's called safer has the lower true chance of losing something.
+  claim before report.safety_text(titles, safety) {
+    titles.first == name_of(options.map)
+      and titles.second == name_of(other)
+      and options.chances() is some(chances)
+      and any load(one_file) returned one {
+        one_file == options.map and any load(other_file) returned another {
+          other_file == other and safety.is_true_of(one, another, chances)
         }
       }
   }
@@ -126,6 +158,9 @@ fn report_on_two(options: Options, other: cli.File) -> Text {
   ]
   var text = sections.join("\n") + report.size_note(first, second)
   if first_outlook is some(ours) and second_outlook is some(theirs) {
+    proof overall.safer_is_really_safer(
+      ours.range, theirs.range, first, second, ours.chances, options.up_to,
+    )
     text.add(report.safety_text(names, overall.compare(ours.range, theirs.range)))
   }
 

@@ -2,15 +2,19 @@
 //
 // For each set of dead racks within the limit, the losing combinations of the other disks are
 // counted, and weighed by how likely they are. All that's beyond the limit may or may not lose.
-import big { Nat }
+import big { Nat, power }
 import parallel
 import ./chance { Chances }
+import ./choices { choices }
 import ./comparison { Side }
 import ./counting
 import ./fraction { Fraction }
+import ./outcomes { certainty, chance_of_loss, counted_loss, counted_loss_with }
 import ./piece_risk { PieceRisks }
-import ./placement { Placement }
+import ./placement { Disk, Placement, lose_alike, numbered }
 import ./risk { Assessment }
+
+part proofs/overall
 
 pub data Range {
   by_dead_racks: List<Fraction>,  // the chance of a counted loss with that many dead racks
@@ -19,16 +23,64 @@ pub data Range {
   at_most: Fraction,
 }
 
+spec fn is_share(fraction: Fraction, part: Int, whole: Int) -> Bool {
+  fraction.numerator.value() == part and fraction.denominator.value() == whole
+}
+
+// The rows are all there, and each number is what trying every outcome would give.
+pub spec fn Range.describes(self, placement: Placement, chances: Chances, limit: Int) -> Bool {
+  whole = certainty(placement, chances)
+  counted = counted_loss(placement, chances, limit)
+  uncounted = outcomes.uncounted(placement, chances, limit)
+  @by_dead_racks.size == min(limit, placement.racks.size) + 1
+    and (every dead, row in @by_dead_racks {
+      is_share(row, counted_loss_with(placement, chances, limit, dead), whole)
+    })
+    and is_share(@uncounted, uncounted, whole)
+    and is_share(@at_least, counted, whole)
+    and is_share(@at_most, counted + uncounted, whole)
+}
+
+// The true chance of losing something is never outside the range.
+pub proof fn truth_is_in_range(range: Range, placement: Placement, chances: Chances, limit: Int) {
+  require range.describes(placement, chances, limit)
+  claim range.at_least.denominator.value() == certainty(placement, chances)
+    and range.at_most.denominator.value() == certainty(placement, chances)
+    and range.at_least.numerator.value()
+      <= chance_of_loss(placement, chances)
+      <= range.at_most.numerator.value()
+
+  outcomes.loss_is_bounded(placement, chances, limit)
+}
+
+pub proof fn higher_limit_never_widens(
+  range: Range,
+  later: Range,
+  placement: Placement,
+  chances: Chances,
+  limit: Int,
+  higher: Int,
+) {
+  require range.describes(placement, chances, limit)
+  require later.describes(placement, chances, higher), limit <= higher
+  claim not later.at_least.is_below(range.at_least) and not range.at_most.is_below(later.at_most)
+
+  outcomes.bounds_close_in(placement, chances, limit, higher)
+}
+
 // All that's said of one placement at some chances.
 pub data Outlook { chances: Chances, limit: Size, range: Range, pieces: PieceRisks }
 
-// `assessment` has to be the placement's, at the same limit.
 pub fn assess(
   placement: Placement,
   assessment: Assessment,
   chances: Chances,
   limit: Size,
 ) -> Outlook {
+  proved require assessment.describes(placement, limit)
+  claim result.chances == chances and result.limit == limit
+  claim result.range.describes(placement, chances, limit)
+
   Outlook {
     chances,
     limit,
@@ -41,6 +93,16 @@ pub type Safety = safer(Side) | equal | too_close
 
 // Ranges that overlap, or only touch, don't show which true chance is the lower.
 pub fn compare(first: Range, second: Range) -> Safety {
+  claim (result is :safer(:first)) == first.at_most.is_below(second.at_least)
+  claim if not first.at_most.is_below(second.at_least) {
+    (result is :safer(:second)) == second.at_most.is_below(first.at_least)
+  }
+
+  claim if result is not :safer(_) {
+    (result is :equal)
+      == (first.uncounted.numerator.value() == 0 and second.uncounted.numerator.value() == 0)
+  }
+
   if first.at_most.compare(second.at_least) < 0 { return :safer(:first) }
   if second.at_most.compare(first.at_least) < 0 { return :safer(:second) }
 
@@ -52,10 +114,50 @@ pub fn compare(first: Range, second: Range) -> Safety {
   }
 }
 
+// What's said of the two placements is so of their true chances.
+pub spec fn Safety.is_true_of(self, first: Placement, second: Placement, chances: Chances) -> Bool {
+  ours = chance_of_loss(first, chances) * certainty(second, chances)
+  theirs = chance_of_loss(second, chances) * certainty(first, chances)
+  match self {
+    :safer(:first) => ours < theirs
+    :safer(:second) => theirs < ours
+    :equal => ours == theirs
+    :too_close => true
+  }
+}
+
+// A map that's called safer really is, and swapping the two maps swaps only the side.
+pub proof fn safer_is_really_safer(
+  ours: Range,
+  theirs: Range,
+  first: Placement,
+  second: Placement,
+  chances: Chances,
+  limit: Int,
+) {
+  require ours.describes(first, chances, limit), theirs.describes(second, chances, limit)
+  claim compare(ours, theirs).is_true_of(first, second, chances)
+  claim match compare(ours, theirs) {
+    :safer(side) => compare(theirs, ours) is :safer(other) and other != side
+    else => compare(theirs, ours) == compare(ours, theirs)
+  }
+
+  scaled_range(ours, first, chances, limit, certainty(second, chances))
+  scaled_range(theirs, second, chances, limit, certainty(first, chances))
+}
+
 // The chance of some counted outcomes, and of those among them that lose something.
 type Weights { counted: Nat = Nat.zero(), losing: Nat = Nat.zero() }
 
+spec fn Weights.of(self, must_lose: Bool) -> Int {
+  if must_lose { @losing.value() } else { @counted.value() }
+}
+
 fn sum(parts: [Weights]) -> Weights {
+  claim every must_lose: Bool {
+    result.of(must_lose) == parts.sum(part => part.of(must_lose))
+  }
+
   var total = Weights {}
   for part in parts {
     total = Weights {
@@ -68,15 +170,52 @@ fn sum(parts: [Weights]) -> Weights {
 }
 
 fn Weights.times(self, factor: Nat) -> Weights {
+  claim every must_lose: Bool { result.of(must_lose) == factor.value() * @of(must_lose) }
+
   Weights { counted: @counted.mul(factor), losing: @losing.mul(factor) }
 }
 
-type Site { placement: Placement, assessment: read Assessment, chances: Chances, limit: Size }
+type Site {
+  placement: read Placement,
+  merged: Placement,  // the same, but quicker to count
+  assessment: read Assessment,
+  chances: Chances,
+  limit: Size,
+}
+  claim @merged.disk_names == @placement.disk_names
+    and lose_alike(@merged.pieces, @placement.pieces)
+  claim @assessment.describes(@placement, @limit)
+
+spec fn Site.given_dead(self, must_lose: Bool, dead_racks: [Int]) -> Int {
+  outcomes.given_dead(@placement, @chances, @limit, must_lose, dead_racks)
+}
 
 fn range(placement: Placement, assessment: Assessment, chances: Chances, limit: Size) -> Range {
-  site = Site { placement: placement.with_pieces_merged(), assessment, chances, limit }
+  proved require assessment.describes(placement, limit)
+  claim result.describes(placement, chances, limit)
+
+  site = Site { placement, merged: placement.with_pieces_merged(), assessment, chances, limit }
   rows = List.filled_by(min(limit, placement.racks.size) + 1, dead => site.row(dead))
   total = sum(rows)
+  prove every must_lose: Bool {
+    total.of(must_lose) == range_list(0, rows.size)
+      .sum(dead => outcomes.in_row(placement, chances, limit, must_lose, dead))
+  } by {
+    sum_by_position(
+      rows,
+      must_lose,
+      dead => outcomes.in_row(placement, chances, limit, must_lose, dead),
+    )
+  }
+
+  prove total.of(true) == total.losing.value() and total.of(false) == total.counted.value()
+  proof outcomes.rows_add_up(placement, chances, limit)
+  prove every dead, row in rows {
+    row.of(true) == counted_loss_with(placement, chances, limit, dead)
+  } by {
+    outcomes.row_is_counted_loss(placement, chances, limit, dead)
+  }
+
   denominator = chances.certainty(placement.disk_names.size, placement.racks.size)
   uncounted = denominator.checked_sub(total.counted) else panic("no outcome is counted twice")
   Range {
@@ -89,6 +228,11 @@ fn range(placement: Placement, assessment: Assessment, chances: Chances, limit: 
 
 // Weighs the outcomes that have this many dead racks.
 fn Site.row(self, dead_count: Size) -> Weights {
+  require dead_count <= @limit
+  claim every must_lose: Bool {
+    result.of(must_lose) == outcomes.in_row(@placement, @chances, @limit, must_lose, dead_count)
+  }
+
   each_set = @chances.rack.of_just(dead_count, @placement.racks.size)
 
   // If racks never fail, there's no need to go through their sets, however many there are.
@@ -97,32 +241,92 @@ fn Site.row(self, dead_count: Size) -> Weights {
 
 // Adds up the ways for `more` of the racks from `first` on to join those that are dead.
 fn Site.with_more_dead(self, dead_racks: [Size], first: Size, more: Size) -> Weights {
+  require dead_racks.size + more <= @limit
+  claim every must_lose: Bool {
+    result.of(must_lose) == @with_each_choice(must_lose, dead_racks, first, more)
+  }
+
+  proof no_more_to_choose(self, dead_racks, first)
   if more == 0 { return @with_dead(dead_racks) }
-  sum(parallel.filled_by(@placement.racks.size - first - more + 1, skipped => {
+  by_next = parallel.filled_by(@placement.racks.size - first - more + 1, skipped => {
     next = first + skipped
     @with_more_dead(dead_racks + [next], next + 1, more - 1)
-  }))
+  })
+
+  prove every at, part in by_next {
+    every must_lose: Bool {
+      part.of(must_lose)
+        == @with_each_choice(must_lose, dead_racks + [first + at], first + at + 1, more - 1)
+    }
+  }
+
+  prove every must_lose: Bool {
+    by_next.sum(part => part.of(must_lose)) == @with_each_choice(must_lose, dead_racks, first, more)
+  } by {
+    by_next_rack(self, must_lose, dead_racks, first, more, by_next)
+  }
+
+  sum(by_next)
 }
 
 // Weighs what the disks may do, given that just these racks are dead.
 fn Site.with_dead(self, dead_racks: [Size]) -> Weights {
-  dead = dead_racks.flat_map(rack => @placement.racks[rack].disks)
-  others = @placement.disk_names.size - dead.size
+  require dead_racks.size <= @limit
+  claim every must_lose: Bool { result.of(must_lose) == @given_dead(must_lose, dead_racks) }
+
+  dead = @disks_of(dead_racks)
+  others = numbered(@placement.disk_names.size).count(disk => not dead.has(disk))
+  prove others == @placement.disks_outside(dead).size
   most_failures = min(@limit - dead_racks.size, others)
   combinations = counting.combinations(others, most_failures)
-
-  // The tables have the slowest counts already.
-  losing = match dead_racks {
-    [] => @assessment.no_rack.rows.map(row => row.losing)
-    [rack] => @assessment.each_rack[rack].rows.map(row => row.losing)
-    else => risk.losing_with_dead(@placement, dead, most_failures)
-  }
-
+  losing = @losing(dead_racks, dead, most_failures)
   by_failures = List.filled_by(most_failures + 1, failed => {
     counts = Weights { counted: combinations[failed], losing: losing[failed] }
     counts.times(@chances.disk.of_just(failed, others))
   })
 
+  prove every must_lose: Bool {
+    power(@chances.disk.total.value(), @placement.disk_names.size - others)
+        * by_failures.sum(part => part.of(must_lose))
+      == @given_dead(must_lose, dead_racks)
+  } by {
+    prove every k, part in by_failures {
+      part.of(must_lose)
+        == @chances.disk.weight(k, others)
+          * outcomes.combinations_that_count(@placement, must_lose, dead, k)
+    } by {
+      choices.number_of_choices(@placement.disks_outside(dead), k)
+    }
+
+    sum_by_position(
+      by_failures,
+      must_lose,
+      k => @chances.disk.weight(k, others)
+        * outcomes.combinations_that_count(@placement, must_lose, dead, k),
+    )
+    outcomes.given_dead_by_counts(@placement, @chances, @limit, must_lose, dead_racks)
+  }
+
   // It makes no difference what a dead rack's own disks did.
-  sum(by_failures).times(@chances.disk.total.pow(dead.size))
+  sum(by_failures).times(@chances.disk.total.pow(@placement.disk_names.size - others))
+}
+
+fn Site.disks_of(self, racks: [Size]) -> List<Disk> {
+  claim result == outcomes.disks_of(@placement, racks)
+
+  racks.flat_map(rack => @placement.racks[rack].disks)
+}
+
+// Returns the losing combinations beside these racks, whose disks are `dead`, up to at least
+// `limit`.
+fn Site.losing(self, dead_racks: [Size], dead: [Disk], limit: Size) -> List<Nat> {
+  proved require dead == outcomes.disks_of(@placement, dead_racks)
+  claim every k, count in result { count.value() == @placement.losing(dead, k) }
+
+  // The tables have the slowest counts already.
+  match dead_racks {
+    [] => @assessment.no_rack.rows.map(row => row.losing)
+    [rack] => @assessment.each_rack[rack].rows.map(row => row.losing)
+    else => risk.losing_with_dead(@merged, dead, limit)
+  }
 }
