@@ -121,7 +121,10 @@ pub proof fn bounds_close_in(placement: Placement, chances: Chances, limit: Int,
   claim counted_loss(placement, chances, higher) + uncounted(placement, chances, higher)
     <= counted_loss(placement, chances, limit) + uncounted(placement, chances, limit)
 
+  // Each upper end is the chance of an outcome that's uncounted or loses something.
   upper_end(placement, chances, limit)
+
+  // The same goes for the higher limit.
   upper_end(placement, chances, higher)
   chance_grows(
     placement,

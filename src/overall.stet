@@ -208,7 +208,6 @@ fn range(placement: Placement, assessment: Assessment, chances: Chances, limit: 
     )
   }
 
-  prove total.of(true) == total.losing.value() and total.of(false) == total.counted.value()
   proof outcomes.rows_add_up(placement, chances, limit)
   prove every dead, row in rows {
     row.of(true) == counted_loss_with(placement, chances, limit, dead)

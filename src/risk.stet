@@ -200,7 +200,8 @@ fn rows_with_dead(placement: Placement, dead: [Disk], limit: Size) -> List<Row> 
   })
 }
 
-// Returns just the losing counts of those rows, which is much quicker with several dead racks.
+// Returns just the losing counts of those rows. It's run for each set of dead racks, so it stops
+// early where it can, and leaves out the pieces that so few failures can't lose.
 pub fn losing_with_dead(placement: Placement, dead: [Disk], limit: Size) -> List<Nat> {
   claim result.size == min(limit, placement.disks_outside(dead).size) + 1
   claim every k, count in result { count.value() == placement.losing(dead, k) }
@@ -224,14 +225,13 @@ pub fn losing_with_dead(placement: Placement, dead: [Disk], limit: Size) -> List
 
   var exposures = List<Exposure>()
   for at, piece in placement.pieces {
-    invariant counting.are_on(exposures, disks)
+    // The pieces that are left out make no difference to any combination within the limit.
     invariant every k in 0..most_failures + 1 {
       lose_together(placement.pieces[..at], dead, exposures, disks, k)
     }
 
     exposure = exposure_of(piece, dead) else panic("no piece is lost yet")
     spec (before, left) = (exposures, exposure)
-    prove counting.are_on([exposure], disks)
     if exposure.may_be_lost(most_failures) { exposures.push(exposure) }
     prove every k in 0..most_failures + 1 {
       lose_together(placement.pieces[..at] + [piece], dead, exposures, disks, k)
@@ -248,12 +248,6 @@ pub fn losing_with_dead(placement: Placement, dead: [Disk], limit: Size) -> List
         most_failures,
       )
     }
-  }
-
-  prove every k in 0..most_failures + 1 {
-    placement.losing(dead, k) == counting.losing(exposures, disks, k)
-  } by {
-    prove lose_together(placement.pieces, dead, exposures, disks, k)
   }
 
   counting.count_losing(exposures, disks, most_failures)

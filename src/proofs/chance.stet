@@ -1,13 +1,6 @@
 // Lemmas about weighing the sets that may fail.
 part of chance
 
-proof fn weight_is_not_negative(chance: Chance, failed: Int, count: Int) {
-  claim chance.weight(failed, count) >= 0
-
-  big.power_is_nonnegative(chance.failing.value(), failed)
-  big.power_is_nonnegative(chance.total.value() - chance.failing.value(), count - failed)
-}
-
 pub proof fn weigh_at_most(
   chance: Chance,
   items: [Int],
@@ -20,9 +13,6 @@ pub proof fn weigh_at_most(
   prove every set in subsets(items) {
     chance.weight(set.size, items.size) * low(set)
       <= chance.weight(set.size, items.size) * high(set)
-  } by {
-    weight_is_not_negative(chance, set.size, items.size)
-    mul_monotonic(low(set), high(set), chance.weight(set.size, items.size))
   }
 }
 
@@ -45,12 +35,6 @@ pub proof fn weigh_in_parts(
 ) {
   require every set in subsets(items) { whole(set) == part(set) + rest(set) }
   claim chance.weigh(items, whole) == chance.weigh(items, part) + chance.weigh(items, rest)
-
-  prove every set in subsets(items) {
-    chance.weight(set.size, items.size) * whole(set)
-      == chance.weight(set.size, items.size) * part(set)
-        + chance.weight(set.size, items.size) * rest(set)
-  }
 }
 
 // The first item either fails or lasts.
@@ -83,16 +67,8 @@ proof fn weigh_by_first(chance: Chance, items: [Int], value: fn([Int]) -> Int) {
     set => chance.weight(set.size, count - 1) * value(set),
     set => chance.weight(set.size, count) * value(set),
   )
-  prove subsets(items) == sets.map(rest => [items[0]] + rest) + sets
   prove sets.map(rest => [items[0]] + rest).sum(set => chance.weight(set.size, count) * value(set))
     == sets.sum(set => chance.weight(set.size + 1, count) * value([items[0]] + set))
-  prove chance.weigh(items, value)
-    == sets.sum(set => chance.weight(set.size + 1, count) * value([items[0]] + set))
-      + sets.sum(set => chance.weight(set.size, count) * value(set))
-  prove chance.weigh(items[1..], value)
-    == sets.sum(set => chance.weight(set.size, count - 1) * value(set))
-  prove chance.weigh(items[1..], rest => value([items[0]] + rest))
-    == sets.sum(set => chance.weight(set.size, count - 1) * value([items[0]] + set))
 }
 
 // The weights add up to a certainty.

@@ -91,23 +91,11 @@ proof fn out_of_reach(exposure: Exposure, failures: Int) {
     }
   } by {
     choices.count_by_members(exposure.disks, failed.disks)
-    sum_scaled(
-      failed.disks,
-      failures,
-      disk => occurrences(exposure.disks, disk),
-      disk => failures * occurrences(exposure.disks, disk),
-    )
     sum_bounds(
       failed.disks,
       disk => failures * occurrences(exposure.disks, disk),
       0,
       exposure.spare,
-    )
-    mul_monotonic(failed.disks.size, failures, exposure.spare)
-    scaling_keeps_order(
-      failed.disks.sum(disk => occurrences(exposure.disks, disk)),
-      exposure.spare,
-      failures,
     )
   }
 }
@@ -117,6 +105,4 @@ pub proof fn survives_each_choice(exposure: Exposure, disks: [Int], k: Int, fail
   claim every failed in choices(disks, k) { not exposure.is_lost(failed) }
 
   choices.choices_are_real(disks, k)
-  choices.choices_have_no_repeats(disks, k)
-  prove every failed in choices(disks, k) { not exposure.is_lost(Failed { disks: failed }.disks) }
 }

@@ -59,14 +59,6 @@ proof fn chances_add(
     chances.disk.weigh(disks, failed => Int(either(racks, failed)))
       == chances.disk.weigh(disks, failed => Int(one(racks, failed)))
         + chances.disk.weigh(disks, failed => Int(other(racks, failed)))
-  } by {
-    chance.weigh_in_parts(
-      chances.disk,
-      disks,
-      failed => Int(either(racks, failed)),
-      failed => Int(one(racks, failed)),
-      failed => Int(other(racks, failed)),
-    )
   }
 
   chance.weigh_in_parts(
@@ -191,18 +183,6 @@ pub proof fn given_dead_by_counts(
     dead_disks_make_no_difference(placement, dead, failed)
   }
 
-  chance.weigh_alike(
-    chances.disk,
-    all_disks(placement),
-    failed => Int(counts(placement, limit, must_lose, racks, failed)),
-    failed => passes_within(
-      placement,
-      must_lose,
-      dead,
-      spare,
-      [] + failed.filter(disk => not dead.has(disk)),
-    ),
-  )
   chance.weigh_without(
     chances.disk,
     all_disks(placement),
@@ -211,12 +191,6 @@ pub proof fn given_dead_by_counts(
     failed => passes_within(placement, must_lose, dead, spare, failed),
   )
   choices.subsets_are_choices(others, 0)
-  chance.weigh_alike(
-    chances.disk,
-    others,
-    failed => passes_within(placement, must_lose, dead, spare, [] + failed),
-    failed => if failed.size < end { passes(placement, must_lose, dead, failed) } else { 0 },
-  )
   chance.weigh_sizes_below(
     chances.disk,
     others,

@@ -14,8 +14,6 @@ proof fn scaled_range(
     <= range.at_most.numerator.value() * factor
 
   truth_is_in_range(range, placement, chances, limit)
-  mul_monotonic(range.at_least.numerator.value(), chance_of_loss(placement, chances), factor)
-  mul_monotonic(chance_of_loss(placement, chances), range.at_most.numerator.value(), factor)
 }
 
 proof fn sum_by_position(parts: [Weights], must_lose: Bool, value: fn(Int) -> Int) {
@@ -52,7 +50,6 @@ proof fn by_first_rack(site: Site, must_lose: Bool, dead_racks: [Int], first: In
       + site.with_each_choice(must_lose, dead_racks, first + 1, more)
 
   later = range_list(first + 1, site.placement.racks.size)
-  prove range_list(first, site.placement.racks.size)[1..] == later
   prove every rest in choices(later, more - 1) {
     dead_racks + ([first] + rest) == dead_racks + [first] + rest
   }
