@@ -18,8 +18,8 @@ None.
    with a dead rack as one, for any k within the limit.
 9. Unless the report says that it could, a higher limit never changes a winner.
 10. Every disk that holds nothing is named in the note, and no other disk is.
-11. The true chance of losing something, over every outcome, is never outside the printed range, and
-    a higher limit never widens the range.
+11. The true chance of losing something, over every outcome, is never outside the range, and a higher
+    limit never widens the range.
 12. A map that's called safer really has the lower true chance, whichever file comes first.
 
 ## Other rules

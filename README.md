@@ -2,11 +2,13 @@
 
 Counts the combinations of disk failures that would destroy data, with and without a dead rack. It
 prints exact chances, the expected amount lost and real sets of disks that cause a loss. Given two
-placements, it says which is better.
+placements, it says which is better. Given how often disks and racks fail, it adds one overall chance
+of loss.
 
     stet build -o tmp/diskloss
     tmp/diskloss examples/copies.map --up-to 3
     tmp/diskloss examples/copies.map examples/fragments.map
+    tmp/diskloss examples/copies.map --disk-chance 1/18250 --rack-chance 0.01%
 
 `--up-to N` is the most disks that fail at once, 4 by default. `--each-rack` adds a table for each
 dead rack.
@@ -69,6 +71,49 @@ that last row decides, and only then, the verdict is followed by:
 The exit code is 0 for a report, even one with warnings, 1 for a mistake in a map or maps that don't
 match, 2 for a wrong option or a file that can't be read, and 3 if the output can't be written.
 
+## The overall chance of loss
+
+`--disk-chance P` and `--rack-chance Q` are the chances that each disk, and each rack, fails in one
+period, such as a rebuild. If only one is given, the other is 0. A chance is from 0 to 1, in at most
+40 characters, and is read exactly. Write it like `1`, `0.001`, `0.1%` or `1/18250`, and not like
+`1e-3` or `.5`.
+
+To get P, multiply the yearly failure rate by the rebuild time as a share of a year. If 2% of disks
+fail in a year and a rebuild takes one day, P is 2/100 × 1/365 = `1/18250`. Work out Q in the same
+way, for the same period. The results are then for one such period, and not for a year.
+
+**All disks and racks are assumed to fail independently.** A bad batch of disks, the strain of a
+rebuild or a power cut across racks can make the real chance much higher.
+
+With the last command above, the report ends with:
+
+    If each disk fails with a chance of 0.005479...%, and each rack with 0.01%
+    dead racks  chance of loss
+             0  0.00000000004934...%
+             1  0.0000000002701...%
+             2  0.0000000004930...%
+             3  0.0000000001%
+    Not counted: more than 4 failures, with a chance of 0.00000000000000001076...%
+    Chance of loss: at least 0.0000000009125...%, at most 0.0000000009125...%
+    Expected amount lost: 0.000000005933...
+    Most at risk: 3 pieces (mail photos video), with a chance of 0.0000000003708...%
+
+Here several racks may be dead at once. Each is one failure, whatever its own disks did, and so is
+each failed disk in the other racks. A row is the chance of an outcome that has no more failures than
+`--up-to`, has that many dead racks and loses something. "At least" is the rows' sum, and "at most"
+adds all that's not counted. The last two lines cover every outcome, whatever the limit. "Most at
+risk" counts the pieces whose own chance of being lost is highest, and is left out if that's 0.
+
+A comparison then ends with one of these lines:
+
+    Safer at these chances: examples/copies.map.
+    Equally safe at these chances.
+    Too close to call at these chances: raise the limit.
+
+A map is safer if its "at most" is below the other's "at least", by their exact values. They're
+equally safe if the uncounted chance is 0 and their chances are equal. This may disagree with
+`Better:`, which goes by the first count that differs, however likely that kind of failure is.
+
 ## Speed
 
 Separate groups and rings of narrow stripes are quick at any limit: on 60 disks, six RAID groups of
@@ -77,6 +122,12 @@ a regular layout, and each extra failure can cost several times as much. A ring 
 disks takes 4 s up to 8 failures, and over 20 s up to 10. Scattered at random on 48 disks, 4,096
 pieces of 8+3 take 0.1 s up to 4 failures and 4 s up to 6. Up to 4, 400,000 of them take 12 s, and a
 million pieces with three copies take 2 s. Nothing is printed until all the counts are done.
+
+The overall chance adds little on up to a dozen racks: 1,000 scattered pieces on 48 disks in 6 racks
+take 0.1 s at the default limit. But it goes through every set of dead racks within the limit, unless
+Q is 0, so many racks are slower. With 1,000 pieces of 8+4 at the default limit, 24 racks take under a
+second and 48 take 5 s. A limit that covers all of 20 racks takes over 10 s even for RAID groups, and
+each further rack doubles that.
 
 ## How sure it is
 
@@ -109,12 +160,19 @@ million pieces with three copies take 2 s. Nothing is printed until all the coun
   beaten by one that survives any k disks and any fewer failures, with a dead rack as one. A higher
   limit never changes a winner, unless the row of a rack and as many disks as the limit decided it.
   That the report then says so is only tested.
+- **The overall chance.** Its rows, the uncounted chance and both ends of the range are what adding up
+  every outcome would give, at the options' chances. An outcome is any set of dead racks with any set
+  of failed disks. The true chance of losing something is never outside the range, and a higher limit
+  never widens the range. Reading the chances from their text is only tested.
+- **Safer.** A map that's called safer has the lower true chance, and maps that are called equally safe
+  have the same. One is called safer whenever its range is wholly below the other's, and swapping the
+  two ranges swaps the answer. That the line is printed is only tested.
 
 The proofs stop where these results are handed to src/report.stet, each with its own file's name, and
 start again at the finished report, which a run that succeeds prints whole. They take the claims of
 Stet's standard library and its big numbers as given, and don't say that a run finishes without a
-panic, or how soon. What a combination is, is defined in src/choices.stet, and what it loses in
-src/placement.stet. The longer lemmas are in src/proofs/.
+panic, or how soon. What a combination is, is defined in src/choices.stet, what it loses in
+src/placement.stet, and an outcome's chance in src/outcomes.stet. The longer lemmas are in src/proofs/.
 
 **Checked on every run**
 - A fraction keeps its value when it's reduced. The proof of that rests on a check that the common
@@ -128,8 +186,12 @@ src/placement.stet. The longer lemmas are in src/proofs/.
   every combination. The note of empty disks is tested on random maps with spares and remarks. The
   rest of the wording, the files' names, the order of the report's parts, the options and the exit
   codes are tested by examples.
+- The overall expected amount lost, and the pieces most at risk with their chance. On small random
+  maps, they and the comparison's last line are compared with a model that tries every outcome. How the
+  overall chance is printed, and which chances are refused, are tested by examples.
 - That fractions are in lowest terms, and how many digits a decimal has.
 - That a map is refused for a control character, an invisible one in a rack's or disk's name, or two
   lines that have run together, and the messages for mistakes.
 - That large maps get an answer. Tests compare every row of random sites of 60 to 110 disks with a
-  second model, and test/large.sh checks known counts on 48, 60 and 100 disks.
+  second model, and test/large.sh checks known counts on 48, 60 and 100 disks, and overall chances on
+  48 and 60.
