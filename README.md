@@ -164,15 +164,16 @@ each further rack doubles that.
   every outcome would give, at the options' chances. An outcome is any set of dead racks with any set
   of failed disks. The true chance of losing something is never outside the range, and a higher limit
   never widens the range. Reading the chances from their text is only tested.
-- **Safer.** A map that's called safer has the lower true chance, and maps that are called equally safe
-  have the same. One is called safer whenever its range is wholly below the other's, and swapping the
-  two ranges swaps the answer. That the line is printed is only tested.
+- **Safer.** A map that's called safer has the lower true chance, and maps that are called equally
+  safe have the same. One is called safer whenever its range is wholly below the other's, and swapping
+  the two ranges swaps the answer. That the line is printed is only tested.
 
 The proofs stop where these results are handed to src/report.stet, each with its own file's name, and
 start again at the finished report, which a run that succeeds prints whole. They take the claims of
 Stet's standard library and its big numbers as given, and don't say that a run finishes without a
 panic, or how soon. What a combination is, is defined in src/choices.stet, what it loses in
-src/placement.stet, and an outcome's chance in src/outcomes.stet. The longer lemmas are in src/proofs/.
+src/placement.stet, and an outcome's chance in src/outcomes.stet. The longer lemmas are in
+src/proofs/.
 
 **Checked on every run**
 - A fraction keeps its value when it's reduced. The proof of that rests on a check that the common
@@ -187,8 +188,8 @@ src/placement.stet, and an outcome's chance in src/outcomes.stet. The longer lem
   rest of the wording, the files' names, the order of the report's parts, the options and the exit
   codes are tested by examples.
 - The overall expected amount lost, and the pieces most at risk with their chance. On small random
-  maps, they and the comparison's last line are compared with a model that tries every outcome. How the
-  overall chance is printed, and which chances are refused, are tested by examples.
+  maps, they and the comparison's last line are compared with a model that tries every outcome. How
+  the overall chance is printed, and which chances are refused, are tested by examples.
 - That fractions are in lowest terms, and how many digits a decimal has.
 - That a map is refused for a control character, an invisible one in a rack's or disk's name, or two
   lines that have run together, and the messages for mistakes.
