@@ -1,13 +1,16 @@
 # Notes
 
 ## Open questions about the spec
-None.
+- How should `--one-in` write a chance that's less than a certainty, but whose N rounds to 1? That's
+  any chance above 2/3, and an "at most" above 1/2. The ticket's rounding gives `1 in 1`, which rule 3
+  forbids. For now such a chance is written as it is without the option, as in `3/4 = 75%` or
+  `at most 55.55...%`. Another way would be to give N decimals, as in `1 in 1.33`.
 
 ## Rules that must always hold
 1. A piece is lost exactly when fewer of its copies or fragments remain than it needs.
 2. Every combination that loses something is counted, and only once, however many pieces it destroys.
 3. Chances and expected amounts are exact. Rounding never makes a risk look like none, or like
-   certainty.
+   certainty. So only a certainty is written `1 in 1`.
 4. Every warning names real disks whose failure really loses what it says, and no risk within the
    limit goes without a warning.
 5. A tie is declared exactly when all the counts are equal. A placement that's nowhere better never
@@ -18,9 +21,11 @@ None.
    with a dead rack as one, for any k within the limit.
 9. Unless the report says that it could, a higher limit never changes a winner.
 10. Every disk that holds nothing is named in the note, and no other disk is.
-11. The true chance of losing something, over every outcome, is never outside the range, and a higher
-    limit never widens the range.
+11. The true chance of losing something, over every outcome, is never outside the range, exact or as
+    it's printed, and a higher limit never widens the range.
 12. A map that's called safer really has the lower true chance, whichever file comes first.
+13. `--one-in` changes only how chances are written. Counts, amounts, warnings, notes and verdicts are
+    the same with it and without it.
 
 ## Other rules
 - In the tables of combinations, the warnings and `Better:` or `Tie:`, one rack is dead at a time. Its
@@ -42,7 +47,9 @@ None.
 - A table of combinations stops when the disks run out, whatever the limit. A row of "any one rack"
   leaves out a rack that has too few disks outside it.
 - A decimal is cut off, never rounded, after four significant digits or its first decimal place,
-  whichever is later. It ends in "..." if digits were cut.
+  whichever is later. It ends in "..." if digits were cut, and then stands for the exact value.
+- With `--one-in`, N is written in full, however long it is. Each chance is rounded by itself, so the
+  rows needn't add up to "at least", and a map may be called safer though the printed ranges overlap.
 - Lines of a map may come in any order. A name is any word with no control characters or marks
   that change the text's direction, and its case matters.
 - A rack's or disk's name can't have a Unicode space or an invisible character, such as a no-break
