@@ -121,6 +121,6 @@ pub fn Fraction.percent(self) -> Text {
   "{hundredfold.decimal()}%"
 }
 
-fn divide(dividend: Nat, divisor: Nat) -> NatDivision {
+pub fn divide(dividend: Nat, divisor: Nat) -> NatDivision {
   dividend.div_rem(divisor) else panic("a denominator and its factors aren't zero")
 }
