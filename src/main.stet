@@ -19,6 +19,7 @@ data Options {
   each_rack: Bool,       // also print a table for each dead rack
   disk_chance: Chance?,  // the chance that each disk fails, such as 0.001, 0.1% or 1/18250
   rack_chance: Chance?,  // the same for each rack; either one adds an overall chance of loss
+  one_in: Bool,          // write chances of loss as "1 in N"
 }
 
 Options is cli.Cli {
@@ -33,6 +34,10 @@ Options is cli.Cli {
 fn Options.chances(self) -> Chances? {
   if @disk_chance is none and @rack_chance is none { return none }
   Chances { disk: @disk_chance else Chance.zero(), rack: @rack_chance else Chance.zero() }
+}
+
+fn Options.notation(self) -> report.Notation {
+  if @one_in { :one_in } else { :percent }
 }
 
 type Failure { exit_code: u8, message: Text }
@@ -85,7 +90,7 @@ fn outlook_of(placement: Placement, assessment: Assessment, options: Options) ->
 }
 
 fn report_on_one(options: Options) -> Text {
-  claim before report.of_placement(title, shown, risks, _, odds) {
+  claim before report.of_placement(title, shown, risks, _, odds, _) {
     last load(options.map) returned loaded
       and title == name_of(options.map)
       and shown == loaded
@@ -98,12 +103,13 @@ fn report_on_one(options: Options) -> Text {
   placement = load(options.map)
   assessment = risk.assess(placement, options.up_to)
   outlook = outlook_of(placement, assessment, options)
-  report.of_placement(name_of(options.map), placement, assessment, options.each_rack, outlook)
+  (each_rack, notation) = (options.each_rack, options.notation())
+  report.of_placement(name_of(options.map), placement, assessment, each_rack, outlook, notation)
 }
 
 fn report_on_two(options: Options, other: cli.File) -> Text {
   // Each file's tables and warnings are under its own name.
-  claim before report.of_placement(title, shown, risks, _, odds) {
+  claim before report.of_placement(title, shown, risks, _, odds, _) {
     risks.describes(shown, options.up_to)
       and is_outlook_of(odds, shown, options)
       and any load(file) returned loaded { title == name_of(file) and shown == loaded }
@@ -151,9 +157,10 @@ fn report_on_two(options: Options, other: cli.File) -> Text {
   )
   first_outlook = outlook_of(first, first_risk, options)
   second_outlook = outlook_of(second, second_risk, options)
+  (each_rack, notation) = (options.each_rack, options.notation())
   sections = [
-    report.of_placement(names.first, first, first_risk, options.each_rack, first_outlook),
-    report.of_placement(names.second, second, second_risk, options.each_rack, second_outlook),
+    report.of_placement(names.first, first, first_risk, each_rack, first_outlook, notation),
+    report.of_placement(names.second, second, second_risk, each_rack, second_outlook, notation),
     report.of_comparison(names, contests, options.up_to),
   ]
   var text = sections.join("\n") + report.size_note(first, second)

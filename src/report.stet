@@ -2,12 +2,16 @@
 import unicode
 import ./comparison { Contest, Side }
 import ./fraction { Fraction }
-import ./overall { Outlook, Safety }
+import ./one_in { Rounding }
+import ./overall { Outlook, Range, Safety }
 import ./placement { Disk, Piece, Placement }
 import ./risk { Assessment, Row }
 import ./witness { Loss }
 
 const max_pieces_named = 3
+
+// How chances of loss are written. One that has no "1 in N" keeps its percentage.
+pub type Notation = percent | one_in
 
 pub fn of_placement(
   name: Str,
@@ -15,19 +19,21 @@ pub fn of_placement(
   assessment: Assessment,
   shows_each_rack: Bool,
   outlook: Outlook?,
+  notation: Notation,
 ) -> Text {
   var text = heading(name, placement) + empty_disks_note(placement)
-  text.add(risk_table("No dead rack", assessment.no_rack.rows))
-  text.add(risk_table("Any one rack dead, and failed disks in the others", assessment.any_rack))
+  text.add(risk_table("No dead rack", assessment.no_rack.rows, notation))
+  any_rack = "Any one rack dead, and failed disks in the others"
+  text.add(risk_table(any_rack, assessment.any_rack, notation))
   if shows_each_rack {
     for index, rack in placement.racks {
       title = "Rack {rack.name} dead, and failed disks in the others"
-      text.add(risk_table(title, assessment.each_rack[index].rows))
+      text.add(risk_table(title, assessment.each_rack[index].rows, notation))
     }
   }
 
   text.add("\n" + warnings(placement, assessment))
-  if outlook is some(known) { text.add("\n" + outlook_text(known)) }
+  if outlook is some(known) { text.add("\n" + outlook_text(known, notation)) }
   text
 }
 
@@ -49,22 +55,31 @@ fn disks_text(placement: Placement, disks: [Disk]) -> Text {
   "{disks.size.with_noun("disk")} ({names})"
 }
 
-fn risk_table(title: Str, rows: [Row]) -> Text {
+fn risk_table(title: Str, rows: [Row], notation: Notation) -> Text {
   var cells: List<List<Text>> = [
     ["failed", "combinations", "losing", "chance of loss", "expected amount lost"],
   ]
   for failures, row in rows {
-    chance = row.chance()
     cells.push([
       "{failures}",
       "{row.combinations}",
       "{row.losing}",
-      "{chance.exact()} = {chance.percent()}",
+      chance_cell(row.chance(), notation),
       amount_text(row.expected_loss()),
     ])
   }
 
   "\n{title}\n" + unicode.format_table(cells, [:right, :right, :right])
+}
+
+fn chance_cell(chance: Fraction, notation: Notation) -> Text {
+  if notation is :one_in and one_in.written(chance, :nearest) is some(text) { return text }
+  "{chance.exact()} = {chance.percent()}"
+}
+
+fn chance_text(chance: Fraction, notation: Notation, rounding: Rounding = :nearest) -> Text {
+  if notation is :one_in and one_in.written(chance, rounding) is some(text) { return text }
+  chance.percent()
 }
 
 fn amount_text(amount: Fraction) -> Text {
@@ -97,26 +112,33 @@ fn pieces_text(pieces: [Piece]) -> Text {
   "{pieces.size.with_noun("piece")} ({names.join(" ")})"
 }
 
-fn outlook_text(outlook: Outlook) -> Text {
+fn outlook_text(outlook: Outlook, notation: Notation) -> Text {
   Outlook { chances, limit, range, pieces } = outlook
   var cells: List<List<Text>> = [["dead racks", "chance of loss"]]
-  for dead, chance in range.by_dead_racks { cells.push(["{dead}", chance.percent()]) }
+  for dead, chance in range.by_dead_racks { cells.push(["{dead}", chance_text(chance, notation)]) }
 
   (disk, rack) = (chances.disk.fraction().percent(), chances.rack.fraction().percent())
   var text = "If each disk fails with a chance of {disk}, and each rack with {rack}\n"
   text.add(unicode.format_table(cells, [:right]))
 
-  failures = limit.with_noun("failure")
-  text.add("Not counted: more than {failures}, with a chance of {range.uncounted.percent()}\n")
-  (at_least, at_most) = (range.at_least.percent(), range.at_most.percent())
-  text.add("Chance of loss: at least {at_least}, at most {at_most}\n")
+  (failures, uncounted) = (limit.with_noun("failure"), chance_text(range.uncounted, notation))
+  text.add("Not counted: more than {failures}, with a chance of {uncounted}\n")
+  text.add(range_line(range, notation))
   text.add("Expected amount lost: {pieces.expected_loss.decimal()}\n")
   if not pieces.most_at_risk.is_empty() {
     named = pieces_text(pieces.most_at_risk)
-    text.add("Most at risk: {named}, with a chance of {pieces.highest_chance.percent()}\n")
+    highest = chance_text(pieces.highest_chance, notation)
+    text.add("Most at risk: {named}, with a chance of {highest}\n")
   }
 
   text
+}
+
+// The ends are rounded away from each other, so that the true chance stays between them.
+fn range_line(range: Range, notation: Notation) -> Text {
+  at_least = chance_text(range.at_least, notation, :up)
+  at_most = chance_text(range.at_most, notation, :down)
+  "Chance of loss: at least {at_least}, at most {at_most}\n"
 }
 
 // What the two placements are called.
