@@ -3,6 +3,7 @@ import random
 import server/scenarios { CommandResult, run_command, start_command, write_file }
 import ./chance_model { Outcome, weight_of }
 import ./model { Tally, World }
+import ./one_in_model
 
 const racks = "rack east holds e1 e2\nrack west holds w1 w2\n"
 
@@ -1112,5 +1113,109 @@ test "with --one-in, a risk that would read as 1 in 1 is written as it is withou
       .contains("\nChance of loss: at least 1 in 2, at most 55.55...%\n")
     expect added_by("--rack-chance 1", site, "--one-in")
       .contains("\nChance of loss: at least 1 in 1, at most 1 in 1\n")
+  })
+}
+
+fn cells_of(line: Str) -> List<Text> {
+  line.split_text("  ").map(cell => Text(cell.trim())).filter(cell => not cell.is_empty())
+}
+
+// Returns the cells of each line of a report, with the chances of loss left out.
+fn without_chances(report: Str) -> List<List<Text>> {
+  var lines = List<List<Text>>(), column: Int? = none
+  for line in report.lines() {
+    if line.is_empty() or line.starts_with("Not counted: ") { column = none }
+    var cells = cells_of(line)
+    if column is some(at) { _ = cells.remove(at) } else { column = cells.find("chance of loss") }
+    if line.starts_with("Chance of loss: ") { cells = ["Chance of loss"] }
+    if line.cut_text(", with a chance of ") is (opening, some(_)) { cells = [opening] }
+    lines.push(cells)
+  }
+
+  lines
+}
+
+test "--one-in changes nothing but the chances, and the tables' are the model's" (seed: u64)
+    with scenarios {
+  set_time_limit(120s)
+  (one, rates) = (chance_model.random_world(seed), chance_model.random_rates(seed))
+  chances = "--disk-chance {rates.disk.written()} --rack-chance {rates.rack.written()}"
+  maps = if seed % 3 == 0 { "one" } else { "one two" }
+  command = "{maps} -n {seed % 7} --each-rack" + if seed % 5 == 0 { "" } else { " {chances}" }
+  with_tool(() => {
+    write_file("one", one.map_text())
+    write_file("two", one.with_pieces_moved(1).map_text())
+    (plain, run) = (run_command(command).stdout, run_command("{command} --one-in"))
+    expect run.exit_code == 0 and without_chances(run.stdout) == without_chances(plain)
+
+    for at, line in plain.lines() {
+      [_, combinations, losing, chance, _] = cells_of(line) else continue
+      (some(top), some(bottom)) = (losing.to_int(), combinations.to_int()) else continue
+      expected = one_in_model.written(top, bottom, one_in_model.nearest) else chance
+      expect cells_of(run.stdout.lines()[at])[3] == expected
+    }
+  })
+}
+
+// Returns the chances in what `added_by` returned: the rows, what isn't counted, the range's two
+// ends, and that of the pieces most at risk, if there are any.
+fn chances_in(added: Str) -> List<Text> {
+  var found = List<Text>()
+  for line in added.lines()[2..] {
+    if cells_of(line) is [_, chance] { found.push(chance) }
+    if line.cut_text(", with a chance of ") is (_, some(chance)) { found.push(chance) }
+    if line.strip_prefix("Chance of loss: at least ") is some(ends) {
+      for end in ends.split_text(", at most ") { found.push(end) }
+    }
+  }
+
+  found
+}
+
+// Returns the least and the most that a printed chance can stand for, and what they're out of.
+fn read_back(chance: Str) -> (Int, Int, Int) {
+  if chance.strip_prefix("1 in ") is some(n) {
+    return (1, 1, n.replace(",", "").to_int() else panic("not a number"))
+  }
+
+  number = chance.trim_suffix("%").trim_suffix("...")
+  digits = number.replace(".", "").to_int() else panic("not a number")
+  places = (number.cut('.').1 else "").size
+  (digits, digits + Int(chance.contains("...")), 100 * 10.pow(places))
+}
+
+test "with --one-in, the overall chances are the model's, and the printed range holds the true one" (
+  seed: u64,
+) with scenarios {
+  set_time_limit(120s)
+  (world, rates) = (chance_model.random_world(seed), chance_model.random_rates(seed))
+  (all, limit) = (chance_model.outcomes(world, rates), Int(seed % 9))
+  (whole, truth) = (weight_of(all, _ => true), weight_of(all, each => each.loses()))
+  (counted, uncounted) = (counted_loss(all, limit), weight_of(all, each => each.failures > limit))
+  highest = List.filled_by(world.pieces.size, at => weight_of(all, each => each.lost.has(at))).max()
+
+  var expected = List<Text?>()
+  for dead in 0..=min(limit, world.rack_count) {
+    row = counted_loss(all.filter(each => each.dead_racks == dead), limit)
+    expected.push(one_in_model.written(row, whole, one_in_model.nearest))
+  }
+
+  expected.push(one_in_model.written(uncounted, whole, one_in_model.nearest))
+  range_at = expected.size
+  expected.push(one_in_model.written(counted, whole, one_in_model.up))
+  expected.push(one_in_model.written(counted + uncounted, whole, one_in_model.down))
+  if highest is some(chance) and chance > 0 {
+    expected.push(one_in_model.written(chance, whole, one_in_model.nearest))
+  }
+
+  chances = "--disk-chance {rates.disk.written()} --rack-chance {rates.rack.written()}"
+  with_tool(() => {
+    plain = chances_in(added_by(chances, world.map_text(), "-n {limit}"))
+    found = chances_in(added_by(chances, world.map_text(), "-n {limit} --one-in"))
+    expect found == List.filled_by(expected.size, at => expected[at] else plain[at])
+
+    ((low, _, low_of), (_, high, high_of)) =
+      (read_back(found[range_at]), read_back(found[range_at + 1]))
+    expect i128(low) * whole <= i128(truth) * low_of and i128(truth) * high_of <= i128(high) * whole
   })
 }

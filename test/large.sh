@@ -100,3 +100,14 @@ expect_row 'Safer at these chances: thousand.'
 "$PROGRAM" groups --up-to 60 --disk-chance 1% --rack-chance 0.1% > out
 expect_row 'Not counted: more than 60 failures, with a chance of 0%'
 expect_row 'Chance of loss: at least 0.08958...%, at most 0.08958...%'
+
+# These are the same chances as above, as "1 in N".
+"$PROGRAM" thousand --disk-chance 1% --rack-chance 0.1% --one-in > out
+expect_row ' 4 1 in 78,500,000,000'
+expect_row 'Chance of loss: at least 1 in 14,200, at most 1 in 5,160'
+
+# Only all 48 disks lose this piece, so N has 48 times the 38 zeros of the longest chance.
+printf '%s\npiece p size 1 needs 1 on %s\n' "$racks" "$(echo $(seq -f 'd%g' 0 47))" > everywhere
+"$PROGRAM" everywhere --up-to 48 --disk-chance "$(printf '0.%038d' 1)" --one-in > out
+n=1$(printf ',000%.0s' $(seq 608))
+expect_row "Chance of loss: at least 1 in $n, at most 1 in $n"
