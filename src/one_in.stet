@@ -8,7 +8,7 @@ part proofs/one_in
 pub type Rounding = nearest | up | down
 
 // An `every` or an `any` over Int stops at 64 bits, and N doesn't.
-spec data Whole { value: Int }
+pub spec data Whole { value: Int }
 
 // A whole number of at most three significant digits.
 spec fn is_round(n: Int) -> Bool {
@@ -38,7 +38,7 @@ spec fn is_closer(n: Int, other: Int, top: Int, bottom: Int) -> Bool {
   ours < theirs or (ours == theirs and n >= other)
 }
 
-spec fn is_one_in(text: [u8], n: Int) -> Bool { text == "1 in " + decimal_with_commas(n) }
+pub spec fn is_one_in(text: [u8], n: Int) -> Bool { text == "1 in " + decimal_with_commas(n) }
 
 // Returns none if N rounds to 1 though the chance isn't 1, since that would read as a certainty.
 pub fn written(chance: Fraction, rounding: Rounding) -> Text? {

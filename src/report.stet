@@ -1,12 +1,16 @@
 // Words the results for a terminal.
 import unicode
+import ./chance { Chances }
 import ./comparison { Contest, Side }
-import ./fraction { Fraction }
-import ./one_in { Rounding }
+import ./fraction { Fraction, is_decimal_of }
+import ./one_in { Rounding, Whole, is_one_in }
+import ./outcomes { certainty, chance_of_loss }
 import ./overall { Outlook, Range, Safety }
 import ./placement { Disk, Piece, Placement }
 import ./risk { Assessment, Row }
 import ./witness { Loss }
+
+part proofs/report
 
 const max_pieces_named = 3
 
@@ -78,6 +82,16 @@ fn chance_cell(chance: Fraction, notation: Notation) -> Text {
 }
 
 fn chance_text(chance: Fraction, notation: Notation, rounding: Rounding = :nearest) -> Text {
+  spec top = chance.numerator.value()
+  spec bottom = chance.denominator.value()
+
+  claim every other: Whole {
+    (if rounding is :up and other.value >= top { says_no_more(result, other.value, bottom) })
+      and (if rounding is :down and other.value <= top {
+        says_no_less(result, other.value, bottom)
+      })
+  }
+
   if notation is :one_in and one_in.written(chance, rounding) is some(text) { return text }
   chance.percent()
 }
@@ -136,8 +150,18 @@ fn outlook_text(outlook: Outlook, notation: Notation) -> Text {
 
 // The ends are rounded away from each other, so that the true chance stays between them.
 fn range_line(range: Range, notation: Notation) -> Text {
+  spec whole = range.at_least.denominator.value()
+
+  claim every truth: Whole {
+    if range.at_most.denominator.value() == whole
+        and range.at_least.numerator.value() <= truth.value <= range.at_most.numerator.value() {
+      is_range_around(result, truth.value, whole)
+    }
+  }
+
   at_least = chance_text(range.at_least, notation, :up)
   at_most = chance_text(range.at_most, notation, :down)
+  spec ends = Ends { low: at_least, high: at_most }
   "Chance of loss: at least {at_least}, at most {at_most}\n"
 }
 
