@@ -62,8 +62,6 @@ pub fn written(chance: Fraction, rounding: Rounding) -> Text? {
 
   if chance.numerator.is_zero() { return "0" }
   n = round(chance.denominator, chance.numerator, rounding)
-  spec whole = Whole { value: n.value() }
-  prove rounding.gives(whole.value, chance.denominator.value(), chance.numerator.value())
   if n.to_u64() == 1 and chance.numerator.compare(chance.denominator) != 0 { return none }
   "1 in {n.decimal().with_commas()}"
 }

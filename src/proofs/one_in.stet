@@ -16,14 +16,7 @@ proof fn three_digits_are_left(top: Int, bottom: Int, zeros: Int, digits: Int) {
 
   claim 0 <= digits < 1000 and (zeros == 0 or digits >= 100)
 
-  whole = top / bottom
-  size_of_decimal(whole)
-  prove power(10, zeros + 1) == 10 * unit
-  prove power(10, zeros + 2) == 100 * unit
-  prove power(10, zeros + 3) == 1000 * unit
-  prove whole < 1000 * unit and (zeros == 0 or whole >= 100 * unit)
-  prove top < 1000 * (bottom * unit)
-  prove zeros == 0 or top >= 100 * (bottom * unit)
+  size_of_decimal(top / bottom)
 }
 
 // These two numbers are round, and none between them is.
@@ -35,12 +28,7 @@ proof fn neighbors(digits: Int, zeros: Int, other: Int) {
 
   claim is_round(below) and is_round(above) and not (below < other < above and is_round(other))
 
-  if zeros > 0 {
-    neighbors(digits, zeros - 1, other / 10)
-    prove below == 10 * (digits * power(10, zeros - 1))
-    prove above == 10 * ((digits + 1) * power(10, zeros - 1))
-    prove below >= 1000
-  }
+  if zeros > 0 { neighbors(digits, zeros - 1, other / 10) }
 }
 
 proof fn rounds_to_a_neighbor(
@@ -65,18 +53,11 @@ proof fn rounds_to_a_neighbor(
 
   claim rounding.gives(n, top, bottom)
 
-  (below, above) = (digits * unit, (digits + 1) * unit)
-  neighbors(digits, zeros, 0)
-  prove below * bottom == top - rest and above * bottom == top - rest + bottom * unit
-  prove n == if goes_up { above } else { below }
   prove every whole: Whole {
     if is_round(whole.value) and rounding.allows(whole.value, top, bottom) {
       is_closer(n, whole.value, top, bottom)
     }
   } by {
-    other = whole.value
-    neighbors(digits, zeros, other)
-    prove if other < below { other * bottom < below * bottom }
-    prove if other > above { other * bottom > above * bottom }
+    neighbors(digits, zeros, whole.value)
   }
 }
