@@ -11,7 +11,7 @@ of loss.
     tmp/diskloss examples/copies.map --disk-chance 1/18250 --rack-chance 0.01%
 
 `--up-to N` is the most disks that fail at once, 4 by default. `--each-rack` adds a table for each
-dead rack.
+dead rack. `--one-in` writes chances as "1 in N".
 
 ## The map
 
@@ -114,6 +114,34 @@ A map is safer if its "at most" is below the other's "at least", by their exact 
 equally safe if the uncounted chance is 0 and their chances are equal. This may disagree with
 `Better:`, which goes by the first count that differs, however likely that kind of failure is.
 
+## Chances as "1 in N"
+
+With `--one-in`, each chance of loss is written as `1 in N`, in the tables and in the overall chance.
+N is one divided by the exact chance, rounded to the nearest whole number that has at most three
+significant digits, and a half goes up. So 4/220 is `1 in 55`, 2/5 is `1 in 3` and 1/1225 is
+`1 in 1,230`. A chance of 0 is `0`. Nothing else in the report changes.
+
+    tmp/diskloss examples/copies.map --disk-chance 1/18250 --rack-chance 0.01% --one-in
+
+That report ends with:
+
+    If each disk fails with a chance of 0.005479...%, and each rack with 0.01%
+    dead racks  chance of loss
+             0  1 in 2,030,000,000,000
+             1  1 in 370,000,000,000
+             2  1 in 203,000,000,000
+             3  1 in 1,000,000,000,000
+    Not counted: more than 4 failures, with a chance of 1 in 9,290,000,000,000,000,000
+    Chance of loss: at least 1 in 110,000,000,000, at most 1 in 109,000,000,000
+    Expected amount lost: 0.000000005933...
+    Most at risk: 3 pieces (mail photos video), with a chance of 1 in 270,000,000,000
+
+"At least" rounds N up and "at most" rounds it down, so the true chance stays between them.
+
+`1 in 1` always means a certainty. Any other chance whose N would round to 1, which is one above 2/3
+or an "at most" above 1/2, is written as it is without the option: `3/4 = 75%` in a table of
+combinations, and `at least 1 in 2, at most 75%` in the range.
+
 ## Speed
 
 Separate groups and rings of narrow stripes are quick at any limit: on 60 disks, six RAID groups of
@@ -167,13 +195,20 @@ each further rack doubles that.
 - **Safer.** A map that's called safer has the lower true chance, and maps that are called equally
   safe have the same. One is called safer whenever its range is wholly below the other's, and swapping
   the two ranges swaps the answer. That the line is printed is only tested.
+- **"1 in N".** Of all the whole numbers of at most three significant digits, N is the nearest, the
+  next up or the next down, whichever is asked for, and it's written with its commas. Only a chance of
+  0 is written `0`, and only a certainty `1 in 1`. Which chances are written this way, and with which
+  rounding, is only tested.
+- **The range as it's written.** With or without `--one-in`, the true chance is between the two ends of
+  the `Chance of loss:` line, where a percentage that ends in "..." stands for its exact value. That
+  the report includes this line is only tested.
 
-The proofs stop where these results are handed to src/report.stet, each with its own file's name, and
-start again at the finished report, which a run that succeeds prints whole. They take the claims of
-Stet's standard library and its big numbers as given, and don't say that a run finishes without a
-panic, or how soon. What a combination is, is defined in src/choices.stet, what it loses in
-src/placement.stet, and an outcome's chance in src/outcomes.stet. The longer lemmas are in
-src/proofs/.
+Apart from how those chances are written, the proofs stop where these results are handed to
+src/report.stet, each with its own file's name, and start again at the finished report, which a run
+that succeeds prints whole. They take the claims of Stet's standard library and its big numbers as
+given, and don't say that a run finishes without a panic, or how soon. What a combination is, is
+defined in src/choices.stet, what it loses in src/placement.stet, and an outcome's chance in
+src/outcomes.stet. The longer lemmas are in src/proofs/.
 
 **Checked on every run**
 - A fraction keeps its value when it's reduced. The proof of that rests on a check that the common
@@ -190,6 +225,8 @@ src/proofs/.
 - The overall expected amount lost, and the pieces most at risk with their chance. On small random
   maps, they and the comparison's last line are compared with a model that tries every outcome. How
   the overall chance is printed, and which chances are refused, are tested by examples.
+- That `--one-in` changes nothing but the chances. On small random maps, alone and in pairs, the rest
+  of the report is compared with and without it, and each chance with a model that tries every N.
 - That fractions are in lowest terms, and how many digits a decimal has.
 - That a map is refused for a control character, an invisible one in a rack's or disk's name, or two
   lines that have run together, and the messages for mistakes.
