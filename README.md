@@ -159,54 +159,57 @@ each further rack doubles that.
 
 ## How sure it is
 
+The proofs are about the answers that the program works out. Putting those answers into the report,
+each in its right place and under the right name, is only tested.
+
 **Proved,** for maps of any size and any limit, on runs that finish:
-- **Reading.** A map that's accepted has just the racks and pieces that the lines of its whole file
-  declare, with their names, sizes, needs and disks. Every other line is blank or a comment, and no
-  line has one of Unicode's line breaks inside it. It has a piece, no rack, disk or piece is declared
-  twice with the same bytes for a name, each disk is in exactly one rack, and every piece is on those
-  disks. That a right map is accepted is only tested.
-- **Empty disks.** The disks that are found for the note are exactly those that no piece is on, in the
-  file's order. That the note prints them is only tested.
+- **Reading.** A map that's accepted has just the racks and pieces that its file declares, with their
+  names, sizes, needs and disks. Every other line is blank or a comment, and no line hides a line break
+  inside it. The map has at least one piece, no rack, disk or piece is declared twice,
+  each disk is in exactly one rack, and every piece is on those disks. That a right map is accepted is
+  only tested.
+- **Empty disks.** The disks that are found to hold nothing are exactly those that no piece is on, in
+  the file's order.
 - **Losing a piece.** A piece is lost exactly when fewer of its copies or fragments remain than it
   needs.
 - **Counts and amounts.** With no dead rack and with each one, there's a row for every number of
   failed disks up to the limit, or until the disks run out. Its combinations, losing count and amount
   lost are what trying every set of that many disks would give, so a set that destroys several pieces
-  counts once. The rows of "any one rack" are the sums over the racks. This covers all the shortcuts:
-  merged pieces, shapes, the search's order, its remembered counts and its counting by bits.
+  counts once. The rows of "any one rack" are the sums over the racks.
 - **Warnings.** A warning's disks are all different, hold data and are outside the dead rack. With
   that rack they lose at least one piece, and the pieces found are exactly those that they lose. No
-  fewer disks lose anything. There's no warning just when no set within the limit loses anything.
+  fewer disks lose anything. A warning is left out only when no set within the limit loses anything.
 - **Decimals.** A decimal or a percentage has the true digits, cut off and not rounded, and ends in
-  "..." just if some were cut. So a risk never reads as 0%, and less than a certainty never as 100%.
-- **Comparing.** The rows that are compared are the two files' own counts, in order, and leave out no
-  kind of failure that could lose anything. It's a tie exactly when all the counts within the limit
-  are equal. Otherwise the first row that differs decides, for the lower count. A placement that's
-  nowhere better never wins, and swapping the two columns swaps the winner. Two maps are compared
-  only if they have the same disks in the same racks.
-- **The winner.** For any k within the limit, a placement that can lose data to k failed disks is
-  beaten by one that survives any k disks and any fewer failures, with a dead rack as one. A higher
-  limit never changes a winner, unless the row of a rack and as many disks as the limit decided it.
-  That the report then says so is only tested.
+  "..." exactly when some were cut. So a risk never reads as 0%, and less than a certainty never as
+  100%.
+- **Comparing.** Two maps are compared only if they have the same disks in the same racks. The rows
+  are the two files' own counts, in order, and leave out no row within the limit that loses anything.
+  It's a tie exactly when all those counts are equal. Otherwise the first row that differs decides, for
+  the lower count. A placement that's nowhere better never wins, and the same one wins whichever comes
+  first.
+- **The winner.** Take any k within the limit. A placement that can lose data to k failed disks is
+  beaten by one that survives any k disks, and any fewer than k failures with a dead rack as one. A
+  higher limit never changes a winner, unless the row of a rack and as many disks as the limit decided
+  it.
 - **The overall chance.** Its rows, the uncounted chance and both ends of the range are what adding up
-  every outcome would give, at the options' chances. An outcome is any set of dead racks with any set
-  of failed disks. The true chance of losing something is never outside the range, and a higher limit
-  never widens the range. Reading the chances from their text is only tested.
+  every set of dead racks with every set of failed disks would give. The true chance of losing
+  something is never outside the range, and a higher limit never widens the range. Here and below, the
+  "true chance" is the one if all disks and racks fail independently, at the chances that you gave.
+  Reading those from the options' text is only tested, as are this part's "Expected amount lost" and
+  "Most at risk".
 - **Safer.** A map that's called safer has the lower true chance, and maps that are called equally
-  safe have the same. One is called safer whenever its range is wholly below the other's, and swapping
-  the two ranges swaps the answer. That the line is printed is only tested.
-- **"1 in N".** Of all the whole numbers of at most three significant digits, N is the nearest, the
-  next up or the next down, whichever is asked for, and it's written with its commas. Only a chance of
-  0 is written `0`, and only a certainty `1 in 1`. Which chances are written this way, and with which
-  rounding, is only tested.
+  safe have the same. That you get one of those answers whenever the ranges allow it, and not "Too
+  close to call", is only tested.
+- **"1 in N".** N is rounded correctly to three significant digits, whether to the nearest, up or down.
+  Only a chance of 0 is written `0`, and only a certainty `1 in 1`. Which chances are written this way,
+  and with which rounding, is only tested.
 - **The range as it's written.** With or without `--one-in`, the true chance is between the two ends of
-  the `Chance of loss:` line, where a percentage that ends in "..." stands for its exact value. That
-  the report includes this line is only tested.
+  the `Chance of loss:` line. The dots count: `at most 19.99...%` allows 19.9999%. That the written
+  range is no wider than its rounding makes it is only tested.
 
-Apart from how those chances are written, the proofs stop where these results are handed to
-src/report.stet, each with its own file's name, and start again at the finished report, which a run
-that succeeds prints whole. They take the claims of Stet's standard library and its big numbers as
-given, and don't say that a run finishes without a panic, or how soon. What a combination is, is
+The proofs take the claims of Stet's standard library and its big numbers as given, and don't say that
+a run finishes without a panic, or how soon. The report is put together in src/report.stet and
+src/main.stet, and it's proved that a run that succeeds prints all of it. What a combination is, is
 defined in src/choices.stet, what it loses in src/placement.stet, and an outcome's chance in
 src/outcomes.stet. The longer lemmas are in src/proofs/.
 
@@ -229,7 +232,8 @@ src/outcomes.stet. The longer lemmas are in src/proofs/.
   of the report is compared with and without it, and each chance with a model that tries every N.
 - That fractions are in lowest terms, and how many digits a decimal has.
 - That a map is refused for a control character, an invisible one in a rack's or disk's name, or two
-  lines that have run together, and the messages for mistakes.
+  lines that have run together, and the messages for mistakes. A line that has run into a comment
+  isn't refused: it becomes part of the comment.
 - That large maps get an answer. Tests compare every row of random sites of 60 to 110 disks with a
   second model, and test/large.sh checks known counts on 48, 60 and 100 disks, and overall chances on
   48 and 60.
