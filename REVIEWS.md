@@ -1,5 +1,69 @@
 # Reviews
 
+## 2027-01-07, of commit 4ad9fd6
+
+A second review of the same code, which looked where the one below didn't. One more bug, of speed.
+No wrong answer and no panic was found.
+
+### Bug: a large map that survives a dead rack takes minutes at the default limit
+
+The input is 48 disks in 12 racks, with 400,000 pieces of 8+3. Each piece has its 11 fragments in 11
+different racks, on a disk picked at random in each.
+
+    awk 'BEGIN {
+      for (r = 0; r < 12; r++) print "rack r" r " holds d" r, "d" r + 12, "d" r + 24, "d" r + 36
+      s = 1
+      for (p = 0; p < 400000; p++) {
+        printf "piece p%d size 1 needs 8 on", p
+        for (r = 0; r < 12; r++) if (r != p % 12) {
+          s = s * 16807 % 2147483647
+          printf " d%d", r + 12 * (s % 4)
+        }
+        print ""
+      }
+    }' > spread.map
+    tmp/main spread.map
+    tmp/main spread.map --disk-chance 1/18250 --rack-chance 0.01%
+
+**Right:** a report within seconds. README.md gives 12 s for 400,000 pieces of 8+3 scattered on 48
+disks, and says that the overall chance "adds little on up to a dozen racks". A separate program got
+all the losing counts that both runs need in 1.2 s on one core: 126720 for 4 disks, 126720 for a rack
+and 3 disks, and 1584000 for a rack and 4 disks.
+
+**Seen:** the right counts and rows of the overall chance, but after **103 s and 143 s** in two runs of
+the first command, and **198 s and 263 s** in two of the second. That's on four cores, with nothing
+printed meanwhile. As many pieces scattered over 6 racks with no regard to racks took 9 s, in line with
+README.md. With 4,096 pieces, the two commands take 0.6 s and 1.5 s.
+
+### For the owner to decide
+
+1. **A stray word can count as a copy.** With `rack a holds a1 and a2` and
+   `piece p size 1 needs 1 on a1 and a2`, two copies count as three, and two failed disks have a 0%
+   chance of loss. There's no note of empty disks, since `and` holds a piece. Likewise, after README.md's
+   `a2 // old shelf`, a piece `on a1 // b1` has three copies where one was meant. The heading's count of
+   disks and the warnings show it, as in `losing 3 disks (a1 and a2)`.
+2. **Separate groups aren't quick on hundreds of disks,** even at the default limit. In 10 racks, RAID
+   groups of 8+2 take 0.9 s on 240 disks, 10 s on 500 and 114 s on 1,000. Mirrors take 27 s on 600.
+   That's far beyond the spec's few dozen disks, but README.md gives no largest size.
+3. **Maps whose names aren't UTF-8 can get the same name.** Two files whose names differ only in a
+   Latin-1 letter, or in a control character, look alike in the report, so `Better:` doesn't say which
+   one won. The order of the columns still does.
+
+### What was tried
+
+- 723 random maps of 30 to 129 disks, against a separate model that multiplies the counts of separate
+  groups. They had uneven racks, doubled fragments, limits up to every disk and rack, sizes around powers
+  of 2^64 and of 5,000 digits, and chances with denominators of up to 20 digits. The tables for no dead
+  rack and for each one, and the overall chance down to "Most at risk", all agreed.
+- 12,000 damaged copies of a map. None caused a panic or printed a raw control character, and each one
+  that was accepted had the heading that a separate reader gave. The 23 given cases pass too.
+- A map from a pipe that stalls for 75 s, a reader that stalls for 150 s, a non-blocking output, signals
+  while reading and counting, links that are good, dangling or looped, and odd file names.
+- Speed on rings with shuffled lines, grids, groups with mirrors across them, pieces of up to 20,000
+  fragments, a million pieces with three copies, 72 and 96 disks, and 60 racks that are certain to fail.
+  Wide pieces that overlap are slow at a high limit, as README.md warns: eight of 10+6 on 48 disks take
+  0.5 s at a limit of 10, and over 25 s at 60.
+
 ## 2027-01-07, of commit b011c8a
 
 One bug, of speed. No wrong answer and no panic was found.
