@@ -351,6 +351,39 @@ test "a map that's wrong or missing gets a message and no report" with scenarios
   })
 }
 
+test "a piece that has run into a comment gets a message and no report" with scenarios {
+  start = "rack a holds a1\nrack b holds b1\npiece p size 1 needs 1 on a1 b1"
+  message = "piece q is inside a comment: is a line break missing?"
+  with_tool(() => {
+    write_file("site.map", "{start} # mirrorpiece q size 1 needs 1 on a1\n")
+    expect run_command("site.map") == refusal(1, "site.map:3: {message}")
+
+    joined = "# The end of pool one.piece q size 20 needs 1 on a1"
+    write_file("site.map", "{start}\n{joined}\npiece r size 1 needs 1 on a1 b1\n")
+    expect run_command("site.map") == refusal(1, "site.map:4: {message}")
+  })
+}
+
+test "a piece may be commented out, and a comment may speak of pieces" with scenarios {
+  commented = """
+    # Format:piece NAME size N needs K on DISK...
+    rack a holds a1
+    rack b holds b1
+    piece p size 1 needs 1 on a1 b1 # was piece p size 1 needs 1 on a1
+    #piece q size 1 needs 1 on a1
+    ##piece r size 1 needs 1 on b1
+    # piece s size 1 needs 1 on a1
+    # the centerpiece of the site
+    """
+  with_tool(() => {
+    write_file("site.map", "rack a holds a1\nrack b holds b1\npiece p size 1 needs 1 on a1 b1")
+    plain = run_command("site.map").stdout
+    write_file("site.map", commented)
+    expect run_command("site.map") == CommandResult { stdout: plain }
+    expect plain.starts_with("site.map: 2 disks in 2 racks, 1 piece of total size 1\n")
+  })
+}
+
 test "a reader that goes away ends the tool with 141" with scenarios {
   with_tool(() => {
     process = start_command("across")
