@@ -105,6 +105,29 @@ test "a map that has lost any one of its line breaks is refused" (seed: u64) {
   }
 }
 
+// A comment of random words. Its last word has more than # signs, so a join to it can be seen.
+fn random_comment(edit rng: random.Rng) -> Text {
+  parts = ["#", " ", "\t", "piece", "size 1", "on", "x", "é"]
+  middle = List.filled_by(rng.below(6), _ => parts[rng.below(parts.size)]).join("")
+  endings = ["mirror", "one.", "7", "piece", "x#", "磁盘", "\u{feff}"]
+  "#{middle}{endings[rng.below(endings.size)]}"
+}
+
+test "a map with comments that has lost a line break is refused, or keeps its pieces" (seed: u64) {
+  var rng = random.new(seed), lines = List<Text>()
+  for statement in model.random_world(seed).map_text().lines() {
+    lines.push("{statement} {random_comment(edit rng)}")
+    if rng.below(2) == 0 { lines.push(random_comment(edit rng)) }
+  }
+
+  rng.shuffle(edit lines)
+  whole = parse(lines.join("\n"))
+  for at in 1..lines.size {
+    joined = parse(lines[..at].join("\n") + lines[at..].join("\n")) catch _ { continue }
+    expect joined.pieces.map(piece => piece.name) == whole.pieces.map(piece => piece.name)
+  }
+}
+
 test "a character that can't be seen doesn't make a new rack or disk" {
   piece = "\npiece a size 1 needs 1 on e1"
   unseen = "3: a name has a space or an invisible character"
