@@ -55,6 +55,9 @@
 - A rack's or disk's name can't have a Unicode space or an invisible character, such as a no-break
   space or a zero-width joiner. A piece's can.
 - No disk may be named `holds` or `needs`, so that a line that has run into a rack's is refused.
+- A comment is refused if one of its words ends in `piece`, has something other than `#` signs before
+  that, and is followed by any word, `size`, a whole number, `needs`, a whole number and `on`. The
+  numbers are digits, however many, and the second may have a `+`, as it may on a piece's own line.
 - A line ends with LF or CR LF. Any other line break or control character in the middle of one,
   apart from a tab, is refused, even in a comment.
 - A map is refused if it has no pieces, an empty rack, a rack, disk or piece that's declared twice, a

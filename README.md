@@ -30,6 +30,14 @@ Only a word that starts with `#` begins a comment. Any other word after `holds` 
 `a2 // old shelf` adds three, and `b2# spare` declares the disks `b2#` and `spare`. Names that merely
 look alike, such as a Latin and a Cyrillic a, or é written in two ways, are different.
 
+If a file has no final line break, joining another to it runs two lines together. That's refused,
+even inside a comment, as in `# mirrorpiece q size 1 needs 1 on a1`. A piece may still be commented
+out, as `#piece q ...` or `# was piece q ...`, so these joins go unnoticed:
+- A piece's line after a comment that ends in a space, a tab or a word of only `#` signs.
+- An indented piece's line, after any comment.
+- A rack's line after a comment, unless a piece is on that rack's disks.
+- A comment after a rack's line, as in `b2# spare` above, unless a piece is on that last disk.
+
 Disks that hold nothing are counted like any others, which lowers the chances. So the line after a
 map's heading names them all, in the order of the file's rack lines. A piece of size 0 counts as a
 piece.
@@ -232,8 +240,8 @@ src/outcomes.stet. The longer lemmas are in src/proofs/.
   of the report is compared with and without it, and each chance with a model that tries every N.
 - That fractions are in lowest terms, and how many digits a decimal has.
 - That a map is refused for a control character, an invisible one in a rack's or disk's name, or two
-  lines that have run together, and the messages for mistakes. A line that has run into a comment
-  isn't refused: it becomes part of the comment.
+  lines that have run together, and the messages for mistakes. Random maps with comments are
+  tested with each of their line breaks removed.
 - That large maps get an answer. Tests compare every row of random sites of 60 to 110 disks with a
   second model, and test/large.sh checks known counts on 48, 60 and 100 disks, and overall chances on
   48 and 60.

@@ -3,6 +3,7 @@
 //     rack east holds e1 e2
 //     piece photos size 500 needs 1 on e1 e2  # a comment
 import big { Nat }
+import printf
 import unicode
 import ./placement { Disk, Piece, Placement, Rack, are_on_real_disks, has_each_disk_once }
 
@@ -70,6 +71,10 @@ pub fn parse(text: Str) -> Placement {
 
     proof one_more_line(lines, index, "rack")
     line = split_line(index + 1, source)
+    if piece_in_comment(source) is some(name) {
+      fail line.mistake("piece {name} is inside a comment: is a line break missing?")
+    }
+
     match line.words {
       ["rack", ..] => reader.add_rack(line)
       ["piece", ..] | [] => {}
@@ -130,6 +135,31 @@ fn split_line(number: Int, source: Str) -> Line {
   }
 
   Line { number, words }
+}
+
+// Returns the name of a piece whose line has run into this one's comment. A piece that's commented
+// out has only a space or # signs before it.
+fn piece_in_comment(source: Str) -> Text? {
+  if not source.has('#') { return none }
+  words = source.words().list()
+  start = try words.find_where(word => word.starts_with("#"))
+  for at in start..words.size {
+    [joined, name, "size", size, "needs", needs, "on", ..] = words[at..] else continue
+    before = joined.strip_suffix("piece") else continue
+
+    // A piece's own line may say "needs +1".
+    if before.bytes.any(byte => byte != '#')
+        and is_whole(size)
+        and is_whole(needs.trim_prefix("+")) {
+      return printf.replace_control_chars(name)
+    }
+  }
+
+  none
+}
+
+fn is_whole(word: Str) -> Bool {
+  not word.is_empty() and word.bytes.all(byte => byte.is_digit())
 }
 
 fn Line.mistake(self, message: Str) -> Mistake { Mistake { line: @number, message } }

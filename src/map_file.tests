@@ -105,6 +105,32 @@ test "a map that has lost any one of its line breaks is refused" (seed: u64) {
   }
 }
 
+const joined_q = "3: piece q is inside a comment: is a line break missing?"
+
+fn complaint_about_comment(comment: Str) -> Text {
+  complaint("piece a size 1 needs 1 on e1 {comment}")
+}
+
+test complaint_about_comment {
+  "#xpiece q size 1 needs 1 on e1"                             => joined_q
+  "# x#piece q size 007 needs +1 on e1"                        => joined_q
+  "# xpiece\tq  size 1 needs 99999999999999999999 on"          => joined_q
+  "# piece p size 1 needs 1 on e1piece q size 1 needs 1 on e1" => joined_q
+  "###piece q size 1 needs 1 on e1"                            => "accepted"
+  "# was #piece q size 1 needs 1 on e1"                        => "accepted"
+  "# xpieces q size 1 needs 1 on e1"                           => "accepted"
+  "# xpiece q size 5GB needs 1 on e1"                          => "accepted"
+  "# xpiece q size 1 needs -1 on e1"                           => "accepted"
+  "# xpiece q size 1 needs + on e1"                            => "accepted"
+  "# xpiece q size 1 needs 1 only"                             => "accepted"
+  "# xpiece q size 1 needs 1"                                  => "accepted"
+}
+
+test "a piece's name in a comment can't turn the message around" {
+  expect complaint_about_comment("# xpiece q\u{202e} size 1 needs 1 on e1")
+    == "3: piece q\u{fffd} is inside a comment: is a line break missing?"
+}
+
 // A comment of random words. Its last word has more than # signs, so a join to it can be seen.
 fn random_comment(edit rng: random.Rng) -> Text {
   parts = ["#", " ", "\t", "piece", "size 1", "on", "x", "é"]
