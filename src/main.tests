@@ -293,7 +293,7 @@ test "the rows keep their order until the disks run out" with scenarios {
   })
 }
 
-test "a tie has no note about the limit" with scenarios {
+test "a tie says that a higher limit could break it" with scenarios {
   crossed = four_disks + "piece x size 1 needs 1 on a1 b2\npiece y size 1 needs 1 on a2 b1\n"
   expected = """
     failure            one.map  same.map  better
@@ -303,10 +303,38 @@ test "a tie has no note about the limit" with scenarios {
     a rack and 1 disk        4         4  tie
 
     Tie: the counts are equal in every row.
+    Note: a higher limit could break the tie.
 
     """
   with_tool(() => {
     expect compare(("one.map", spread), ("same.map", crossed), 1) == expected
+  })
+}
+
+const tie_note = "Note: a higher limit could break the tie.\n"
+
+test "six copies tie with twelve only until the limit is 6, and the note comes first"
+    with scenarios {
+  disks = List.filled_by(12, disk => "d{disk}")
+  site = disks.map(disk => "rack r{disk} holds {disk}\n").join("")
+  six = site + "piece p size 1 needs 1 on {disks[..6].join(" ")}"
+  twelve = site + "piece p size 2 needs 1 on {disks.join(" ")}"
+  ending = "\nTie: the counts are equal in every row.\n{tie_note}"
+    + "Note: the maps hold different amounts of data, 1 and 2.\n"
+  with_tool(() => {
+    expect compare(("six.map", six), ("twelve.map", twelve), 4).ends_with(ending)
+    expect run_command("six.map twelve.map --disk-chance 1%").stdout.ends_with(ending + too_close)
+    expect compare(("six.map", six), ("twelve.map", twelve), 6).contains("\nBetter: twelve.map, ")
+  })
+}
+
+test "a tie has no note once every combination in the last row of disks loses" with scenarios {
+  with_tool(() => {
+    // At 2, every combination with a dead rack loses, but not every pair of disks.
+    expect compare(("one.map", spread), ("same.map", spread), 2).ends_with(tie_note)
+    for limit in [3, 4, 9] {
+      expect compare(("one.map", spread), ("same.map", spread), limit).ends_with("every row.\n")
+    }
   })
 }
 
