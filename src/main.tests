@@ -518,6 +518,25 @@ test "a printed comparison has the model's counts and winners" (seed: u64, step:
   })
 }
 
+test "unless the report says that it could, a higher limit never breaks a tie" (seed: u64, step: u8)
+    with scenarios {
+  one = model.random_world(seed)
+  two = one.with_pieces_moved(Int(step))
+  disk_count = one.rack_of.size
+  with_tool(() => {
+    for limit in 0..=disk_count {
+      verdict = compare(("one", one.map_text()), ("two", two.map_text()), limit)
+      is_tie = verdict.contains("\nTie: ")
+      if is_tie and not verdict.contains(tie_note) {
+        expect one.ranking(disk_count) == two.ranking(disk_count)
+      }
+
+      last = one.tallies([none], limit)[limit]
+      expect verdict.contains(tie_note) == (is_tie and last.losing < last.combinations)
+    }
+  })
+}
+
 // What may follow a rack's disks, and the disks that it adds. R stands for the rack's name. The
 // Cyrillic letter looks like a d.
 const remarks: List<(Text, Text)> = [
