@@ -19,7 +19,7 @@
 7. Each disk is in exactly one rack, and every piece is on the racks' disks.
 8. A placement that can lose data to k failed disks never beats one that survives any k failures,
    with a dead rack as one, for any k within the limit.
-9. Unless the report says that it could, a higher limit never changes a winner.
+9. Unless the report says that it could, a higher limit never changes a winner or breaks a tie.
 10. Every disk that holds nothing is named in the note, and no other disk is.
 11. The true chance of losing something, over every outcome, is never outside the range, exact or as
     it's printed, and a higher limit never widens the range.
@@ -41,7 +41,6 @@
   "Not counted", have commas from 1,000 up, as a heading's counts do.
 - The line that says which map is safer comes last, after any note about sizes.
 - The expected amount lost never decides a comparison or breaks a tie.
-- A `Tie:` has no note about the limit, though a higher limit may break it.
 - There's at most one warning for no dead rack, and one for each rack. It gives a smallest set of
   disks, and names the first three pieces that the set destroys.
 - A table of combinations stops when the disks run out, whatever the limit. A row of "any one rack"

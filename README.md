@@ -76,6 +76,11 @@ that last row decides, and only then, the verdict is followed by:
 
     Note: a higher limit could change the winner.
 
+A tie is final if every combination in the last row of "No dead rack" loses something, since every
+larger one then does too. Otherwise the line after `Tie:` is:
+
+    Note: a higher limit could break the tie.
+
 The exit code is 0 for a report, even one with warnings, 1 for a mistake in a map or maps that don't
 match, 2 for a wrong option or a file that can't be read, and 3 if the output can't be written.
 
@@ -229,7 +234,7 @@ src/outcomes.stet. The longer lemmas are in src/proofs/.
 
 **Only tested**
 - What's printed. On small random maps, every number in the tables, the names in the warnings, the
-  comparison's rows, the winner and the note about the limit are compared with a model that tries
+  comparison's rows, the winner and the notes about the limit are compared with a model that tries
   every combination. The note of empty disks is tested on random maps with spares and remarks. The
   rest of the wording, the files' names, the order of the report's parts, the options and the exit
   codes are tested by examples.

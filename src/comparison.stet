@@ -10,7 +10,7 @@ pub type Side = first | second
 
 // How many combinations lose data under each placement, for one kind of failure. `failures` is the
 // number of failed disks, beside any dead rack.
-pub data Contest { has_dead_rack: Bool, failures: Size, first: Nat, second: Nat }
+pub data Contest { has_dead_rack: Bool, failures: Size, combinations: Nat, first: Nat, second: Nat }
 
 // `at` is the position of the contest that decided it.
 pub type Verdict = tie | win(side: Side, at: Size)
@@ -125,6 +125,7 @@ pub fn contests(first: Assessment, second: Assessment) -> List<Contest> {
       list.push(Contest {
         has_dead_rack: false,
         failures: total,
+        combinations: first.no_rack.rows[total].combinations,
         first: first.no_rack.rows[total].losing,
         second: second.no_rack.rows[total].losing,
       })
@@ -134,6 +135,7 @@ pub fn contests(first: Assessment, second: Assessment) -> List<Contest> {
       list.push(Contest {
         has_dead_rack: true,
         failures: total - 1,
+        combinations: first.any_rack[total - 1].combinations,
         first: first.any_rack[total - 1].losing,
         second: second.any_rack[total - 1].losing,
       })
@@ -242,6 +244,14 @@ pub proof fn higher_limit_keeps_the_winner(
   claim if decide(list) is :win(side, at) and not list[at].is_provisional(limit) {
     decide(longer) is :win(later, _) and later == side
   }
+}
+
+// Whether every combination of the most disks that were counted loses something, under both
+// placements. Then so does every larger one, with or without a dead rack, and a tie is final.
+pub fn ends_in_certain_loss(list: [Contest]) -> Bool {
+  list.last_where(contest => not contest.has_dead_rack) is some(last)
+    and last.first == last.combinations
+    and last.second == last.combinations
 }
 
 // Swapping the placements swaps the winner, and changes nothing else.

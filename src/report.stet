@@ -184,8 +184,7 @@ pub fn of_comparison(names: Names, contests: [Contest], limit: Size) -> Text {
 }
 
 fn verdict_text(names: Names, contests: [Contest], limit: Size) -> Text {
-  :win(side, at) =
-    comparison.decide(contests) else return "Tie: the counts are equal in every row.\n"
+  :win(side, at) = comparison.decide(contests) else return tie_text(contests)
 
   var text = "Better: {names.of_side(side)}, {margin_text(contests[at], side)}.\n"
   if contests[at].is_provisional(limit) {
@@ -198,6 +197,12 @@ fn verdict_text(names: Names, contests: [Contest], limit: Size) -> Text {
   }
 
   text
+}
+
+fn tie_text(contests: [Contest]) -> Text {
+  tie = "Tie: the counts are equal in every row.\n"
+  if comparison.ends_in_certain_loss(contests) { return tie }
+  tie + "Note: a higher limit could break the tie.\n"
 }
 
 fn margin_text(contest: Contest, winner: Side) -> Text {
