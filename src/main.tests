@@ -362,6 +362,33 @@ test "a file is called by its whole name, with any control character replaced" w
   })
 }
 
+test "two names that would be printed the same are numbered" with scenarios {
+  site = "rack a holds a1\nrack b holds b1\npiece p size 1 needs 1 on a1"
+  expected = """
+    failure            x\u{fffd}.map (1)  x\u{fffd}.map (2)  better
+    0 disks                     0           0  tie
+    1 disk                      1           0  x\u{fffd}.map (2)
+    a rack                      1           0  x\u{fffd}.map (2)
+    2 disks                     1           1  tie
+    a rack and 1 disk           2           2  tie
+
+    Better: x\u{fffd}.map (2), with 0 against 1 for the failure of 1 disk.
+    Safer at these chances: x\u{fffd}.map (2).
+
+    """
+  with_tool(() => {
+    write_file("x\u{1}.map", site)
+    write_file("x\u{2}.map", "{site} b1")
+    report = run_command("x\u{1}.map x\u{2}.map --disk-chance 1%").stdout
+    expect report.ends_with(expected)
+    expect report.starts_with("x\u{fffd}.map (1): 2 disks")
+    expect report.contains("\nx\u{fffd}.map (2): 2 disks")
+
+    twice = run_command("across across").stdout
+    expect twice.starts_with("across (1): 4 disks") and twice.contains("\nacross (2): 4 disks")
+  })
+}
+
 test "maps of different disks aren't compared" with scenarios {
   with_tool(() => {
     write_file("larger", across + "rack north holds n1")

@@ -22,6 +22,14 @@ printf 'rack east holds e1 e2\npiece a size 1 needs 1 on e1 e2\n' > map
 expect_exit 0 "$PROGRAM" map
 expect_text out 'map: 2 disks in 1 rack'
 
+# These names end in two Latin-1 letters, which aren't UTF-8.
+acute=$(printf 'caf\351')
+grave=$(printf 'caf\350')
+printf 'rack east holds e1 e2\npiece a size 1 needs 1 on e1\n' > "$acute"
+cp map "$grave"
+expect_exit 0 "$PROGRAM" "$acute" "$grave"
+expect_text out "$(printf 'Better: caf\357\277\275 (2), with')"
+
 if [ -w /dev/full ]; then
   expect_exit 3 sh -c '"$PROGRAM" map > /dev/full'
   expect_text err 'the output is incomplete'
