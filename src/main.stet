@@ -141,7 +141,7 @@ fn report_on_two(options: Options, other: cli.File) -> Text {
       }
   }
 
-  names = report.Names { first: name_of(options.map), second: name_of(other) }
+  names = report.Names(name_of(options.map), name_of(other))
   first = load(options.map)
   second = load(other)
   if comparison.mismatched_disk(first, second) is some(disk) {

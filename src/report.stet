@@ -166,7 +166,11 @@ fn range_line(range: Range, notation: Notation) -> Text {
 }
 
 // What the two placements are called.
-pub data Names { first: Text, second: Text }
+pub type Names { pub readonly first: Text, pub readonly second: Text }
+  // Whatever names a placement says which one it is.
+  claim @first != @second
+
+pub fn Names.new(first: Str, second: Str) -> Names { Names { first, second } }
 
 fn Names.of_side(self, side: Side) -> Text {
   if side is :first { @first } else { @second }
