@@ -26,6 +26,7 @@
 12. A map that's called safer really has the lower true chance, whichever file comes first.
 13. `--one-in` changes only how chances are written. Counts, amounts, warnings, notes and verdicts are
     the same with it and without it.
+14. A report never calls two maps by the same name.
 
 ## Other rules
 - In the tables of combinations, the warnings and `Better:` or `Tie:`, one rack is dead at a time. Its
@@ -39,6 +40,7 @@
   any `%`. It may have leading zeros, and a fraction needn't be in lowest terms.
 - "Most at risk" names the first three of its pieces in the file's order. Its count, and the limit in
   "Not counted", have commas from 1,000 up, as a heading's counts do.
+- Only a report numbers two names that are the same. A message about a mistake in a file doesn't.
 - The line that says which map is safer comes last, after any note about sizes.
 - The expected amount lost never decides a comparison or breaks a tie.
 - There's at most one warning for no dead rack, and one for each rack. It gives a smallest set of

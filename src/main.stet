@@ -48,6 +48,10 @@ const lost_output: u8 = 3
 
 fn name_of(file: cli.File) -> Text { printf.replace_control_chars(file.text()) }
 
+fn names_of(first: cli.File, second: cli.File) -> report.Names {
+  report.Names(name_of(first), name_of(second))
+}
+
 fn load(file: cli.File) -> Placement {
   // The placement is read from this file, and from all of it.
   claim if succeeds {
@@ -112,14 +116,17 @@ fn report_on_two(options: Options, other: cli.File) -> Text {
   claim before report.of_placement(title, shown, risks, _, odds, _) {
     risks.describes(shown, options.up_to)
       and is_outlook_of(odds, shown, options)
-      and any load(file) returned loaded { title == name_of(file) and shown == loaded }
+      and any load(file) returned loaded {
+        shown == loaded
+          and ((file == options.map and title == names_of(options.map, other).first)
+            or (file == other and title == names_of(options.map, other).second))
+      }
   }
 
   // So are the counts that the verdict is on, and they're counts of the same combinations.
   claim before report.of_comparison(titles, list, limit) {
     limit == options.up_to
-      and titles.first == name_of(options.map)
-      and titles.second == name_of(other)
+      and titles == names_of(options.map, other)
       and any load(one_file) returned one {
         one_file == options.map and any load(other_file) returned another {
           other_file == other
@@ -131,8 +138,7 @@ fn report_on_two(options: Options, other: cli.File) -> Text {
 
   // A file that's called safer has the lower true chance of losing something.
   claim before report.safety_text(titles, safety) {
-    titles.first == name_of(options.map)
-      and titles.second == name_of(other)
+    titles == names_of(options.map, other)
       and options.chances() is some(chances)
       and any load(one_file) returned one {
         one_file == options.map and any load(other_file) returned another {
@@ -141,7 +147,7 @@ fn report_on_two(options: Options, other: cli.File) -> Text {
       }
   }
 
-  names = report.Names(name_of(options.map), name_of(other))
+  names = names_of(options.map, other)
   first = load(options.map)
   second = load(other)
   if comparison.mismatched_disk(first, second) is some(disk) {

@@ -170,7 +170,11 @@ pub type Names { pub readonly first: Text, pub readonly second: Text }
   // Whatever names a placement says which one it is.
   claim @first != @second
 
-pub fn Names.new(first: Str, second: Str) -> Names { Names { first, second } }
+// Takes the names as they're printed, and numbers them if they're the same.
+pub fn Names.new(first: Str, second: Str) -> Names {
+  if first != second { return Names { first, second } }
+  Names { first: "{first} (1)", second: "{second} (2)" }
+}
 
 fn Names.of_side(self, side: Side) -> Text {
   if side is :first { @first } else { @second }
