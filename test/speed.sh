@@ -1,0 +1,43 @@
+#!/bin/sh
+# Runs the built program, $PROGRAM, on maps that have to be answered quickly. Each run is allowed
+# several times what it needs, for the sake of slow machines.
+set -eu
+
+# Runs the program for at most SECONDS, and saves its report in the file out.
+run_within() {
+  seconds=$1
+  shift
+  timeout "$seconds" "$PROGRAM" "$@" > out || { echo "$*: no report within $seconds s"; exit 1; }
+}
+
+expect_row() {
+  tr -s ' ' < out | grep -qF -- "$1" || { echo "expected '$1' in: $(cat out)"; exit 1; }
+}
+
+# Prints DISKS disks in RACKS racks. Disk d is in rack d modulo RACKS.
+racks() {
+  for rack in $(seq 0 $(($2 - 1))); do
+    echo "rack r$rack holds" $(seq -f 'd%g' "$rack" "$2" $(($1 - 1)))
+  done
+}
+
+# Five pools of 12 disks, each with a piece on every three of its disks that are in three racks. The
+# expected numbers come from separate programs.
+racks 60 6 > pools
+awk 'BEGIN {
+  for (pool = 0; pool < 60; pool += 12)
+    for (a = 0; a < 12; a++) for (b = 0; b < a; b++) for (c = 0; c < b; c++)
+      if (a % 6 != b % 6 && a % 6 != c % 6 && b % 6 != c % 6)
+        printf "piece p%d size 1 needs 1 on d%d d%d d%d\n", n++, pool + a, pool + b, pool + c
+}' >> pools
+run_within 15 pools --up-to 10
+expect_row ' 8 2558620845 1689316875 37540375/56858241 = 66.02...% 2240/1711 = 1.309...'
+expect_row ' 10 75394027566 67964837490 18066145/20040943 = 90.14...% 4800/1711 = 2.805...'
+expect_row ' 10 61633669020 61633650270 2054455009/2054455634 = 99.99...% 120/7 = 17.14...'
+expect_row 'Warning: losing rack r5 and 2 disks (d0 d1) destroys 2 pieces'
+
+# Sorted by their last disks' last digits, the pools' lines are mixed together.
+awk '{ print substr($0, length($0)), $0 }' pools | sort | cut -c 3- > mixed
+run_within 15 mixed --up-to 60 --disk-chance 1% --rack-chance 0.1%
+expect_row ' 12 1399358844975 1380726527025 '
+expect_row 'Chance of loss: at least 0.08662...%, at most 0.08662...%'
