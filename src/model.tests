@@ -138,6 +138,25 @@ pub fn random_site(seed: u64, least_disks: Int) -> Site {
   Site { groups }
 }
 
+// Seven pools of 7 or 8 disks. Most have 100 pieces, and no rack loses a piece by itself.
+pub fn random_pools(seed: u64) -> Site {
+  var rng = random.new(seed), groups = List<World>()
+  for _ in 0..7 {
+    rack_of = List.filled_by(7 + rng.below(2), disk => disk % site_racks)
+    var pool = World { rack_count: site_racks, rack_of, pieces: [] }, deck = pool.disks()
+    for _ in 0..if rng.below(8) == 0 { 1 } else { 100 } {
+      rng.shuffle(edit deck)
+      disks = deck[..4 + rng.below(3)]
+      needs = 1 + rng.below(disks.size - 3)
+      pool.pieces.push(Stored { size: rng.below(2), needs, disks })
+    }
+
+    groups.push(pool)
+  }
+
+  Site { groups }
+}
+
 pub fn Site.as_world(self) -> World {
   var world = World { rack_count: site_racks, rack_of: [], pieces: [] }
   for group in @groups {

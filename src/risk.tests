@@ -1,3 +1,4 @@
+import random
 import ./map_file
 import ./model { Tally }
 
@@ -33,4 +34,17 @@ test "every row of a large site agrees with the product of its groups" (seed: u6
   expect tallies(assessment.no_rack.rows) == site.tallies(none, limit)
   expect assessment.each_rack.map(rack => tallies(rack.rows))
     == world.every_rack().map(rack => site.tallies(rack, limit))
+}
+
+// Going through one pool for each way that the others can survive would take far beyond the limit.
+test "pools of many pieces are counted quickly, at any limit and in any order" (seed: u64) {
+  set_time_limit(30s)
+  site = model.random_pools(seed)
+  var rng = random.new(seed), world = site.as_world()
+  rng.shuffle(edit world.pieces)
+  limit = world.rack_of.size - rng.below(world.rack_of.size)
+  assessment = assess(map_file.parse(world.map_text()), limit)
+  rack = rng.below(world.rack_count)
+  expect tallies(assessment.no_rack.rows) == site.tallies(none, limit)
+  expect tallies(assessment.each_rack[rack].rows) == site.tallies(rack, limit)
 }
