@@ -8,7 +8,8 @@
 
 ## Rules that must always hold
 1. A piece is lost exactly when fewer of its copies or fragments remain than it needs.
-2. Every combination that loses something is counted, and only once, however many pieces it destroys.
+2. Every combination that loses something is counted, and only once, however many pieces it destroys
+   and however they're pooled or spread.
 3. Chances and expected amounts are exact. Rounding never makes a risk look like none, or like
    certainty. So only a certainty is written `1 in 1`.
 4. Every warning names real disks whose failure really loses what it says, and no risk within the

@@ -7,6 +7,7 @@ import ./fraction { Fraction }
 import ./placement {
   Disk, Piece, Outage, Placement, Rack, any_lost, lose_alike, numbered, size_lost,
 }
+import ./pools
 import ./shape { Shape }
 import ./witness { Loss, is_safe_below }
 
@@ -189,7 +190,7 @@ fn rows_with_dead(placement: Placement, dead: [Disk], limit: Size) -> List<Row> 
   losing = if is_already_lost {
     copy combinations
   } else {
-    counting.count_losing(exposures, disks, most_failures)
+    pools.count_losing(exposures, disks, most_failures)
   }
 
   amounts = amounts_lost(size_by_shape, disks.size, most_failures)
@@ -250,7 +251,7 @@ pub fn losing_with_dead(placement: Placement, dead: [Disk], limit: Size) -> List
     }
   }
 
-  counting.count_losing(exposures, disks, most_failures)
+  pools.count_losing(exposures, disks, most_failures)
 }
 
 fn add_size(edit size_by_shape: Map<Shape, Nat>, shape: Shape, size: Nat) {
