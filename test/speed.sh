@@ -41,3 +41,33 @@ awk '{ print substr($0, length($0)), $0 }' pools | sort | cut -c 3- > mixed
 run_within 15 mixed --up-to 60 --disk-chance 1% --rack-chance 0.1%
 expect_row ' 12 1399358844975 1380726527025 '
 expect_row 'Chance of loss: at least 0.08662...%, at most 0.08662...%'
+
+# Prints COUNT pieces that need NEEDS of WIDTH fragments, each in a different one of 12 racks and on
+# a random one of the rack's disks. There are DISKS in all.
+spread() {
+  racks "$4" 12
+  awk -v count="$1" -v needs="$2" -v width="$3" -v disks="$4" 'BEGIN {
+    seed = 1
+    for (piece = 0; piece < count; piece++) {
+      printf "piece p%d size 1 needs %d on", piece, needs
+      for (rack = 0; rack < 12; rack++) if ((rack + 12 - piece % 12) % 12 >= 12 - width) {
+        seed = seed * 16807 % 2147483647
+        printf " d%d", rack + 12 * (seed % (disks / 12))
+      }
+      print ""
+    }
+  }'
+}
+
+# So many pieces of 8+3 are lost to any failures that touch four racks. For four disks, that's
+# (12 choose 4) * 4^4 combinations. The run has all the work of one without the chances.
+spread 400000 8 11 48 > large
+run_within 60 large --disk-chance 1/18250 --rack-chance 0.01%
+expect_row ' 4 194580 126720 704/1081 = 65.12...% '
+expect_row ' 3 158928 126720 240/301 = 79.73...% '
+expect_row ' 4 1629012 1584000 12000/12341 = 97.23...% '
+expect_row 'Warning: losing 4 disks (d37 d14 d15 d28) destroys 1,017 pieces (p0 p501 p1185 ...)'
+expect_row 'Warning: losing rack r0 and 3 disks (d2 d27 d40) destroys 4,163 pieces (p1 p5 p69 ...)'
+expect_row ' 2 0.0000000001422...%'
+expect_row ' 3 0.00000000004327...%'
+expect_row 'Chance of loss: at least 0.0000000005120...%, at most 0.0000000005124...%'
