@@ -71,3 +71,25 @@ expect_row 'Warning: losing rack r0 and 3 disks (d2 d27 d40) destroys 4,163 piec
 expect_row ' 2 0.0000000001422...%'
 expect_row ' 3 0.00000000004327...%'
 expect_row 'Chance of loss: at least 0.0000000005120...%, at most 0.0000000005124...%'
+
+# The same goes for any code and any number of disks, whatever the order of the lines. These pieces
+# are so many that any SPARE + 1 racks with a failure lose one, whichever of their disks failed.
+choose() {
+  ways=1
+  for chosen in $(seq "$2"); do ways=$((ways * ($1 - chosen + 1) / chosen)); done
+  echo "$ways"
+}
+
+expect_fewest_losses() {
+  count=$1 needs=$2 spare=$3 disks=$4
+  spread "$count" "$needs" $((needs + spare)) "$disks" | sort -k 8 > coded
+  run_within 60 coded --up-to 5
+  losing=$(choose 12 $((spare + 1)))
+  for _ in $(seq "$spare"); do losing=$((losing * disks / 12)); done
+  expect_row " $((spare + 1)) $(choose "$disks" $((spare + 1))) $((losing * disks / 12)) "
+  expect_row " $spare $((12 * $(choose $((disks * 11 / 12)) "$spare"))) $((losing * (spare + 1))) "
+}
+
+expect_fewest_losses 60000 8 4 48
+expect_fewest_losses 60000 9 3 60
+expect_fewest_losses 60000 10 2 72
