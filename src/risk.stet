@@ -9,6 +9,7 @@ import ./placement {
 }
 import ./pools
 import ./shape { Shape }
+import ./thinning
 import ./witness { Loss, is_safe_below }
 
 part proofs/risk
@@ -190,7 +191,7 @@ fn rows_with_dead(placement: Placement, dead: [Disk], limit: Size) -> List<Row> 
   losing = if is_already_lost {
     copy combinations
   } else {
-    pools.count_losing(exposures, disks, most_failures)
+    pools.count_losing(thinning.thin(exposures, most_failures), disks, most_failures)
   }
 
   amounts = amounts_lost(size_by_shape, disks.size, most_failures)
@@ -251,7 +252,7 @@ pub fn losing_with_dead(placement: Placement, dead: [Disk], limit: Size) -> List
     }
   }
 
-  pools.count_losing(exposures, disks, most_failures)
+  pools.count_losing(thinning.thin(exposures, most_failures), disks, most_failures)
 }
 
 fn add_size(edit size_by_shape: Map<Shape, Nat>, shape: Shape, size: Nat) {
