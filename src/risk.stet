@@ -130,6 +130,7 @@ fn rows_with_dead(placement: Placement, dead: [Disk], limit: Size) -> List<Row> 
   proof disks_outside_differ(placement, dead)
   most_failures = min(limit, disks.size)
   combinations = counting.combinations(disks.size, most_failures)
+  lookup = DeadDisks(dead, placement.disk_names.size)
   var exposures = List<Exposure>(), size_by_shape = Map<Shape, Nat>()
   var is_already_lost = false, size_already_lost = Nat.zero()
   for at, piece in placement.pieces {
@@ -148,7 +149,7 @@ fn rows_with_dead(placement: Placement, dead: [Disk], limit: Size) -> List<Row> 
           + amount_by_shapes(size_by_shape.entry_list(), disks.size, k)
     }
 
-    if exposure_of(piece, dead) is some(exposure) {
+    if exposure_of(piece, lookup) is some(exposure) {
       shape = Shape.of(exposure)
       prove counting.are_on([exposure], disks) and shape.counts_like(exposure, disks)
       prove every k in 0..most_failures + 1 {
@@ -212,7 +213,8 @@ pub fn losing_with_dead(placement: Placement, dead: [Disk], limit: Size) -> List
   prove disks == placement.disks_outside(dead)
   proof disks_outside_differ(placement, dead)
   most_failures = min(limit, disks.size)
-  if placement.pieces.any(piece => piece.is_lost(dead, [])) {
+  lookup = DeadDisks(dead, placement.disk_names.size)
+  if placement.pieces.any(piece => lookup.lose(piece)) {
     prove every k in 0..most_failures + 1 {
       placement.losing(dead, k) == binomial(disks.size, k)
     } by {
@@ -232,7 +234,7 @@ pub fn losing_with_dead(placement: Placement, dead: [Disk], limit: Size) -> List
       lose_together(placement.pieces[..at], dead, exposures, disks, k)
     }
 
-    exposure = exposure_of(piece, dead) else panic("no piece is lost yet")
+    exposure = exposure_of(piece, lookup) else panic("no piece is lost yet")
     spec (before, left) = (exposures, exposure)
     if exposure.may_be_lost(most_failures) { exposures.push(exposure) }
     prove every k in 0..most_failures + 1 {
@@ -293,8 +295,26 @@ fn amounts_lost(size_by_shape: Map<Shape, Nat>, disk_count: Size, limit: Size) -
   amounts
 }
 
+// Every fragment is looked up for each set of dead racks, so the dead disks are put in a table.
+type DeadDisks { disks: [Disk], is_dead: List<Bool> }
+  claim every disk, is_dead in @is_dead { is_dead == @disks.has(disk) }
+
+fn DeadDisks.new(disks: [Disk], disk_count: Size) -> DeadDisks {
+  DeadDisks { disks, is_dead: List.filled_by(disk_count, disk => disks.has(disk)) }
+}
+
+fn DeadDisks.lose(self, piece: Piece) -> Bool {
+  proved require every disk in piece.disks { disk < @is_dead.size }
+  claim result == piece.has_too_few(@disks, [])
+
+  piece.disks.count(disk => not @is_dead[disk]) < piece.needs
+}
+
 // Returns what's left of a piece without the dead disks, or none if they lose it by themselves.
-fn exposure_of(piece: Piece, dead: [Disk]) -> Exposure? {
+fn exposure_of(piece: Piece, lookup: DeadDisks) -> Exposure? {
+  spec dead = lookup.disks
+
+  proved require every disk in piece.disks { disk < lookup.is_dead.size }
   claim (result is none) == piece.has_too_few(dead, [])
   claim if result is some(left) {
     every disk in left.disks { piece.disks.has(disk) and not dead.has(disk) }
@@ -305,7 +325,8 @@ fn exposure_of(piece: Piece, dead: [Disk]) -> Exposure? {
       == if result is some(left) { left.is_lost(outage.failed) } else { true }
   }
 
-  disks = piece.disks.filter(disk => not dead.has(disk))
+  disks = piece.disks.filter(disk => not lookup.is_dead[disk])
+  prove disks == piece.disks.filter(disk => not dead.has(disk))
   prove every outage: Outage {
     piece.disks.count(disk => not dead.has(disk) and not outage.failed.has(disk))
       == disks.size - disks.count(disk => outage.failed.has(disk))
