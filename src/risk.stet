@@ -5,7 +5,7 @@ import ./choices { binomial, choices, has_no_repeats }
 import ./counting { Exposure }
 import ./fraction { Fraction }
 import ./placement {
-  Disk, Piece, Outage, Placement, Rack, any_lost, lose_alike, numbered, size_lost,
+  Disk, Piece, Outage, Placement, Rack, any_lost, lose_alike, name_outage, numbered, size_lost,
 }
 import ./pools
 import ./shape { Shape }
@@ -192,7 +192,7 @@ fn rows_with_dead(placement: Placement, dead: [Disk], limit: Size) -> List<Row> 
   losing = if is_already_lost {
     copy combinations
   } else {
-    pools.count_losing(thinning.thin(exposures, most_failures), disks, most_failures)
+    count_losing(exposures, disks, most_failures)
   }
 
   amounts = amounts_lost(size_by_shape, disks.size, most_failures)
@@ -254,7 +254,22 @@ pub fn losing_with_dead(placement: Placement, dead: [Disk], limit: Size) -> List
     }
   }
 
-  pools.count_losing(thinning.thin(exposures, most_failures), disks, most_failures)
+  count_losing(exposures, disks, most_failures)
+}
+
+fn count_losing(take exposures: List<Exposure>, disks: [Disk], limit: Size) -> List<Nat> {
+  proved require has_no_repeats(disks) and counting.are_on(exposures, disks)
+  claim result.size == limit + 1
+  claim every k, count in result { count.value() == counting.losing(old exposures, disks, k) }
+
+  kept = thinning.thin(exposures, limit)
+  prove every k in 0..limit + 1 {
+    counting.losing(kept, disks, k) == counting.losing(old exposures, disks, k)
+  } by {
+    thinning.same_counts(kept, old exposures, disks, k)
+  }
+
+  pools.count_losing(kept, disks, limit)
 }
 
 fn add_size(edit size_by_shape: Map<Shape, Nat>, shape: Shape, size: Nat) {

@@ -3,13 +3,26 @@
 // The search takes time for every piece, but a few dozen disks only have so many small sets. Among
 // hundreds of thousands of pieces, a few thousand are lost to every set that any of them is lost
 // to.
+import ./choices { choices }
 import ./counting { Exposure }
-import ./placement { Disk }
+import ./placement { Disk, Outage }
+
+part proofs/thinning
 
 // These only decide where thinning is worth trying. They don't limit the input.
 const min_pieces = 256
 const max_sets_of_a_piece = 5000
 const default_memory = 64_000_000  // in bytes, roughly
+
+spec fn any_lost(exposures: [Exposure], failed: [Int]) -> Bool {
+  exposures.any(exposure => exposure.is_lost(failed))
+}
+
+pub spec fn lose_alike(some_pieces: [Exposure], others: [Exposure]) -> Bool {
+  every outage: Outage {
+    any_lost(some_pieces, outage.failed) == any_lost(others, outage.failed)
+  }
+}
 
 // Returns some of the pieces, such that the same sets of disks lose something.
 pub fn thin(
@@ -17,12 +30,26 @@ pub fn thin(
   limit: Size,
   memory: Size = default_memory,
 ) -> List<Exposure> {
+  claim lose_alike(result, old exposures)
+  claim every exposure in result { (old exposures).has(exposure) }
+
   if exposures.size < min_pieces { return exposures }
 
   var known = LosingSets {}, memory_used = 0, kept = List<Exposure>()
-  for exposure in take exposures {
+  for at, exposure in take exposures {
+    invariant lose_alike(kept, (old exposures)[..at])
+    invariant every each in kept { (old exposures).has(each) }
+    invariant every outage: Outage {
+      if known.covers(outage.failed) { any_lost(kept, outage.failed) }
+    }
+
     if exposure.spare < limit and has_few_sets(exposure) and memory_used < memory {
-      growth = known.add(exposure.disks.sorted(), exposure.spare)
+      in_order = exposure.disks.sorted()
+      prove every outage: Outage {
+        exceeds(in_order, exposure.spare, outage.failed) == exposure.is_lost(outage.failed)
+      }
+
+      growth = known.add(in_order, exposure.spare)
       if growth == 0 { continue }
       memory_used += growth
     }
@@ -52,29 +79,73 @@ type LosingSets {
 
 const branch_bytes = 48
 
+// All the disks of one of the sets have failed.
+spec fn LosingSets.covers(self, failed: [Int]) -> Bool {
+  (any disk, is_set in @alone { is_set and failed.has(disk) })
+    or any disk, rest in @after { failed.has(disk) and rest.covers(failed) }
+}
+
+spec fn exceeds(disks: [Disk], spare: Int, failed: [Int]) -> Bool {
+  disks.count(disk => failed.has(disk)) > spare
+}
+
 // Adds each set of one more than `spare` of these entries. Returns how much the tree grew, which is
 // 0 only if it had them all. The entries should be sorted, so that a set is always stored one way.
-fn LosingSets.add(edit self, disks: [Disk], spare: Size) -> Int {
-  var growth = 0
-  if spare == 0 {
-    for disk in disks {
-      if @alone.get(disk) == true { continue }
-      growth += max(disk + 1 - @alone.size, 1)
-      @alone.grow_to(disk + 1, false)
-      @alone[disk] = true
-    }
-
-    return growth
+fn LosingSets.add(edit self, disks: [Disk], spare: Size) -> Size {
+  claim every outage: Outage {
+    @covers(outage.failed)
+      == ((old self).covers(outage.failed) or exceeds(disks, spare, outage.failed))
   }
 
+  claim if result == 0 { self == old self }
+
+  if spare == 0 { return @add_alone(disks) }
+  var growth: Size = 0
   for at in 0..disks.size - spare {
+    invariant if growth == 0 { self == old self }
+    invariant every outage: Outage {
+      (@covers(outage.failed) or exceeds(disks[at..], spare, outage.failed))
+        == ((old self).covers(outage.failed) or exceeds(disks, spare, outage.failed))
+    }
+
     disk = disks[at]
     if disk >= @after.size {
       growth += (disk + 1 - @after.size) * branch_bytes
+      spec before = self
       @after.grow_to(disk + 1, LosingSets {})
+      proof padding_covers_nothing(before, self)
     }
 
+    spec before = self
     growth += @after[disk].add(disks[at + 1..], spare - 1)
+    prove every outage: Outage {
+      @covers(outage.failed)
+        == (before.covers(outage.failed)
+          or (outage.failed.has(disk) and exceeds(disks[at + 1..], spare - 1, outage.failed)))
+    }
+  }
+
+  growth
+}
+
+fn LosingSets.add_alone(edit self, disks: [Disk]) -> Size {
+  claim every outage: Outage {
+    @covers(outage.failed) == ((old self).covers(outage.failed) or exceeds(disks, 0, outage.failed))
+  }
+
+  claim if result == 0 { self == old self }
+
+  var growth: Size = 0
+  for at, disk in disks {
+    invariant if growth == 0 { self == old self }
+    invariant every other: Disk {
+      (@alone.get(other) == true) == ((old @alone).get(other) == true or disks[..at].has(other))
+    }
+
+    if @alone.get(disk) == true { continue }
+    growth += max(disk + 1 - @alone.size, 1)
+    @alone.grow_to(disk + 1, false)
+    @alone[disk] = true
   }
 
   growth

@@ -209,3 +209,53 @@ pub proof fn distinct_items(items: [Int]) {
 
   if not items.is_empty() { distinct_items(items[..items.size - 1]) }
 }
+
+// How many choices of k of the items pass the test, when they follow those already chosen.
+pub spec fn endings(items: [Int], k: Int, chosen: [Int], passes: fn([Int]) -> Bool) -> Int {
+  choices(items, k).count(rest => passes(chosen + rest))
+}
+
+// A choice from two lists is some set of the first, and a choice of the rest from the second.
+pub proof fn count_in_two_parts(a: [Int], b: [Int], k: Int, passes: fn([Int]) -> Bool) {
+  claim choices(a + b, k).count(choice => passes(choice))
+    == subsets(a).sum(set => endings(b, k - set.size, set, passes))
+
+  ways_in_two_parts(a, b, k, [], passes)
+  ways_counts_choices(a + b, k, [], passes)
+  prove every set in subsets(a) {
+    ways(b, k - set.size, [] + set, passes) == endings(b, k - set.size, set, passes)
+  } by {
+    ways_counts_choices(b, k - set.size, set, passes)
+  }
+}
+
+proof fn ways_in_two_parts(a: [Int], b: [Int], k: Int, chosen: [Int], passes: fn([Int]) -> Bool) {
+  decreases a.size
+  claim ways(a + b, k, chosen, passes)
+    == subsets(a).sum(set => ways(b, k - set.size, chosen + set, passes))
+
+  if not a.is_empty() {
+    prove (a + b)[1..] == a[1..] + b
+    ways_in_two_parts(a[1..], b, k - 1, chosen + [a[0]], passes)
+    ways_in_two_parts(a[1..], b, k, chosen, passes)
+    prove every set in subsets(a[1..]) { chosen + ([a[0]] + set) == chosen + [a[0]] + set }
+    prove subsets(a[1..])
+        .map(rest => [a[0]] + rest)
+        .sum(set => ways(b, k - set.size, chosen + set, passes))
+      == subsets(a[1..]).sum(set => ways(b, k - 1 - set.size, chosen + [a[0]] + set, passes))
+  }
+}
+
+// The sets that are smaller than `end` can be added up one size at a time.
+pub proof fn sum_by_size(items: [Int], end: Int, value: fn([Int]) -> Int) {
+  require end >= 0
+  decreases end
+  claim subsets(items).sum(set => if set.size < end { value(set) } else { 0 })
+    == range_list(0, end).sum(k => choices(items, k).sum(value))
+
+  if end > 0 {
+    sum_by_size(items, end - 1, value)
+    subsets_are_choices(items, end - 1)
+    filter_sum(subsets(items), set => set.size == end - 1, value)
+  }
+}

@@ -71,7 +71,7 @@ proof fn loses_alike(
   }
 }
 
-proof fn losing_in_any_order(exposures: [Exposure], a: [Int], b: [Int], k: Int) {
+pub proof fn losing_in_any_order(exposures: [Exposure], a: [Int], b: [Int], k: Int) {
   require is_permutation(a, b)
   claim losing(exposures, a, k) == losing(exposures, b, k)
 

@@ -16,3 +16,8 @@ proof fn one_more_merged(before: [Piece], after: [Piece], index: Int, done: [Pie
 
   claim lose_alike(after, done + [piece])
 }
+
+// Mentions an outage, so that the prover applies to it what's known of every one.
+pub proof fn name_outage(outage: Outage) {
+  claim any other: Outage { other.failed == outage.failed and other.dead == outage.dead }
+}

@@ -142,10 +142,6 @@ proof fn one_more_exposure(
   }
 }
 
-proof fn name_outage(outage: Outage) {
-  claim any other: Outage { other.failed == outage.failed and other.dead == outage.dead }
-}
-
 proof fn merged_rows_are_the_same(
   rows: [Row],
   merged: Placement,
