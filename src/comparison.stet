@@ -1,7 +1,7 @@
 // Decides which of two placements is better.
 import big { Nat }
 import ./choices
-import ./placement { Placement, Rack }
+import ./placement { Placement, Rack, any_lost }
 import ./risk { Assessment }
 
 part proofs/comparison
@@ -99,6 +99,8 @@ spec fn are_from(list: [Contest], first: Assessment, second: Assessment) -> Bool
       and rows_for(second, contest.has_dead_rack).get(contest.failures) is some(theirs)
       and contest.first == ours.losing
       and contest.second == theirs.losing
+      and contest.combinations == ours.combinations
+      and contest.combinations == theirs.combinations
   }
 }
 
@@ -108,11 +110,15 @@ spec fn has_rows_below(list: [Contest], first: Assessment, end: Int) -> Bool {
     and every k in 0..min(end - 1, first.any_rack.size) { has_contest(list, true, k) }
 }
 
+fn have_same_combinations(ours: [risk.Row], theirs: [risk.Row]) -> Bool {
+  ours.size == theirs.size and every k, row in ours { row.combinations == theirs[k].combinations }
+}
+
 // Lists the contests with the fewest failures first, since those are the likeliest: 0 disks,
 // 1 disk, a rack, 2 disks, a rack and 1 disk, and so on.
 pub fn contests(first: Assessment, second: Assessment) -> List<Contest> {
-  require first.no_rack.rows.size == second.no_rack.rows.size
-  require first.any_rack.size == second.any_rack.size
+  require have_same_combinations(first.no_rack.rows, second.no_rack.rows)
+  require have_same_combinations(first.any_rack, second.any_rack)
 
   claim is_in_order(result) and are_from(result, first, second)
   claim has_rows_below(result, first, first.no_rack.rows.size + 1)
@@ -154,6 +160,14 @@ spec fn losing(placement: Placement, has_dead_rack: Bool, k: Int) -> Int {
   }
 }
 
+spec fn combinations(placement: Placement, has_dead_rack: Bool, k: Int) -> Int {
+  if has_dead_rack {
+    placement.racks.sum(rack => placement.combinations(rack.disks, k).size)
+  } else {
+    placement.combinations([], k).size
+  }
+}
+
 // The list has the two placements' own counts, in order. It leaves out no kind of failure within
 // the limit that could lose anything.
 pub spec fn are_contests_of(
@@ -167,6 +181,10 @@ pub spec fn are_contests_of(
       contest.failures <= limit
         and contest.first.value() == losing(first, contest.has_dead_rack, contest.failures)
         and contest.second.value() == losing(second, contest.has_dead_rack, contest.failures)
+        and contest.combinations.value()
+          == combinations(first, contest.has_dead_rack, contest.failures)
+        and contest.combinations.value()
+          == combinations(second, contest.has_dead_rack, contest.failures)
     })
     and every k in 0..limit + 1 {
       (has_contest(list, false, k)
@@ -184,8 +202,8 @@ pub proof fn contests_are_the_placements_own(
   limit: Int,
 ) {
   require first_risk.describes(first, limit), second_risk.describes(second, limit), limit >= 0
-  require first_risk.no_rack.rows.size == second_risk.no_rack.rows.size
-  require first_risk.any_rack.size == second_risk.any_rack.size
+  require have_same_combinations(first_risk.no_rack.rows, second_risk.no_rack.rows)
+  require have_same_combinations(first_risk.any_rack, second_risk.any_rack)
   claim are_contests_of(contests(first_risk, second_risk), first, second, limit)
 
   rows_have_the_counts(first_risk, first, limit)
@@ -252,6 +270,31 @@ pub fn ends_in_certain_loss(list: [Contest]) -> Bool {
   list.last_where(contest => not contest.has_dead_rack) is some(last)
     and last.first == last.combinations
     and last.second == last.combinations
+}
+
+// Such a tie is still a tie at a higher limit.
+pub proof fn higher_limit_keeps_the_tie(
+  list: [Contest],
+  longer: [Contest],
+  first: Placement,
+  second: Placement,
+  limit: Size,
+  higher: Size,
+) {
+  require are_contests_of(list, first, second, limit)
+  require are_contests_of(longer, first, second, higher), limit <= higher
+  claim if decide(list) is :tie and ends_in_certain_loss(list) { decide(longer) is :tie }
+
+  if decide(list) is :tie and ends_in_certain_loss(list) {
+    last = list.last_where(contest => not contest.has_dead_rack) else never
+    tie_means_equal_counts(list, first, second, limit)
+    prove every contest in longer {
+      if contest.failures > limit { contest.first.value() == contest.second.value() }
+    } by {
+      certain_loss_stays(first, last.failures, contest.has_dead_rack, contest.failures)
+      certain_loss_stays(second, last.failures, contest.has_dead_rack, contest.failures)
+    }
+  }
 }
 
 // Swapping the placements swaps the winner, and changes nothing else.

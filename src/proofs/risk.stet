@@ -1,7 +1,7 @@
 // Lemmas that tie the rows to a placement's combinations.
 part of risk
 
-proof fn disks_outside_differ(placement: Placement, dead: [Int]) {
+pub proof fn disks_outside_differ(placement: Placement, dead: [Int]) {
   claim has_no_repeats(placement.disks_outside(dead))
   claim every disk in 0..placement.disk_names.size {
     dead.has(disk) or placement.disks_outside(dead).has(disk)
