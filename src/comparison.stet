@@ -262,6 +262,14 @@ pub proof fn higher_limit_keeps_the_winner(
   claim if decide(list) is :win(side, at) and not list[at].is_provisional(limit) {
     decide(longer) is :win(later, _) and later == side
   }
+
+  // The deciding row is still there, and all that come before it are still level.
+  if decide(list) is :win(_, at) and not list[at].is_provisional(limit) {
+    prove has_contest(longer, list[at].has_dead_rack, list[at].failures)
+    prove every contest in longer {
+      if rank(contest) < rank(list[at]) { contest.first.value() == contest.second.value() }
+    }
+  }
 }
 
 // Whether every combination of the most disks that were counted loses something, under both
@@ -287,7 +295,6 @@ pub proof fn higher_limit_keeps_the_tie(
 
   if decide(list) is :tie and ends_in_certain_loss(list) {
     last = list.last_where(contest => not contest.has_dead_rack) else never
-    tie_means_equal_counts(list, first, second, limit)
     prove every contest in longer {
       if contest.failures > limit { contest.first.value() == contest.second.value() }
     } by {

@@ -97,8 +97,7 @@ fn is_partly_in(exposure: Exposure, pool: Set<Disk>) -> Bool {
   exposure.disks.any(disk => pool.has(disk)) and not is_within(exposure, pool)
 }
 
-// Returns how many combinations of k disks lose nothing, up to the limit or until the disks run
-// out.
+// Returns how many combinations of k disks lose nothing, up to the limit or all the disks.
 fn count_safe(exposures: [Exposure], disks: [Disk], limit: Size) -> List<Nat> {
   proved require has_no_repeats(disks) and are_on(exposures, disks)
   claim result.size == min(limit, disks.size) + 1 and are_safe_counts(result, exposures, disks)

@@ -341,7 +341,6 @@ fn exposure_of(piece: Piece, lookup: DeadDisks) -> Exposure? {
   }
 
   disks = piece.disks.filter(disk => not lookup.is_dead[disk])
-  prove disks == piece.disks.filter(disk => not dead.has(disk))
   prove every outage: Outage {
     piece.disks.count(disk => not dead.has(disk) and not outage.failed.has(disk))
       == disks.size - disks.count(disk => outage.failed.has(disk))

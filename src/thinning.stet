@@ -1,8 +1,7 @@
 // Leaves out the pieces that are never lost unless an earlier one is too.
 //
 // The search takes time for every piece, but a few dozen disks only have so many small sets. Among
-// hundreds of thousands of pieces, a few thousand are lost to every set that any of them is lost
-// to.
+// hundreds of thousands of pieces, a few thousand may account for every set that loses anything.
 import ./choices { choices }
 import ./counting { Exposure }
 import ./placement { Disk, Outage }
@@ -24,7 +23,8 @@ pub spec fn lose_alike(some_pieces: [Exposure], others: [Exposure]) -> Bool {
   }
 }
 
-// Returns some of the pieces, such that the same sets of disks lose something.
+// Returns some of the pieces, such that the same sets of disks lose something. Only pieces that
+// have fewer than `limit` fragments to spare are tried, since the search soon drops most others.
 pub fn thin(
   take exposures: List<Exposure>,
   limit: Size,
@@ -37,19 +37,14 @@ pub fn thin(
 
   var known = LosingSets {}, memory_used = 0, kept = List<Exposure>()
   for at, exposure in take exposures {
+    // The tree has only the kept pieces' sets, so one that adds none to it can be left out.
     invariant lose_alike(kept, (old exposures)[..at])
-    invariant every each in kept { (old exposures).has(each) }
     invariant every outage: Outage {
       if known.covers(outage.failed) { any_lost(kept, outage.failed) }
     }
 
     if exposure.spare < limit and has_few_sets(exposure) and memory_used < memory {
-      in_order = exposure.disks.sorted()
-      prove every outage: Outage {
-        exceeds(in_order, exposure.spare, outage.failed) == exposure.is_lost(outage.failed)
-      }
-
-      growth = known.add(in_order, exposure.spare)
+      growth = known.add(exposure.disks.sorted(), exposure.spare)
       if growth == 0 { continue }
       memory_used += growth
     }
@@ -102,7 +97,6 @@ fn LosingSets.add(edit self, disks: [Disk], spare: Size) -> Size {
   if spare == 0 { return @add_alone(disks) }
   var growth: Size = 0
   for at in 0..disks.size - spare {
-    invariant if growth == 0 { self == old self }
     invariant every outage: Outage {
       (@covers(outage.failed) or exceeds(disks[at..], spare, outage.failed))
         == ((old self).covers(outage.failed) or exceeds(disks, spare, outage.failed))
@@ -111,18 +105,10 @@ fn LosingSets.add(edit self, disks: [Disk], spare: Size) -> Size {
     disk = disks[at]
     if disk >= @after.size {
       growth += (disk + 1 - @after.size) * branch_bytes
-      spec before = self
       @after.grow_to(disk + 1, LosingSets {})
-      proof padding_covers_nothing(before, self)
     }
 
-    spec before = self
     growth += @after[disk].add(disks[at + 1..], spare - 1)
-    prove every outage: Outage {
-      @covers(outage.failed)
-        == (before.covers(outage.failed)
-          or (outage.failed.has(disk) and exceeds(disks[at + 1..], spare - 1, outage.failed)))
-    }
   }
 
   growth
@@ -136,12 +122,7 @@ fn LosingSets.add_alone(edit self, disks: [Disk]) -> Size {
   claim if result == 0 { self == old self }
 
   var growth: Size = 0
-  for at, disk in disks {
-    invariant if growth == 0 { self == old self }
-    invariant every other: Disk {
-      (@alone.get(other) == true) == ((old @alone).get(other) == true or disks[..at].has(other))
-    }
-
+  for disk in disks {
     if @alone.get(disk) == true { continue }
     growth += max(disk + 1 - @alone.size, 1)
     @alone.grow_to(disk + 1, false)

@@ -224,8 +224,6 @@ pub proof fn count_in_two_parts(a: [Int], b: [Int], k: Int, passes: fn([Int]) ->
   ways_counts_choices(a + b, k, [], passes)
   prove every set in subsets(a) {
     ways(b, k - set.size, [] + set, passes) == endings(b, k - set.size, set, passes)
-  } by {
-    ways_counts_choices(b, k - set.size, set, passes)
   }
 }
 
@@ -235,14 +233,8 @@ proof fn ways_in_two_parts(a: [Int], b: [Int], k: Int, chosen: [Int], passes: fn
     == subsets(a).sum(set => ways(b, k - set.size, chosen + set, passes))
 
   if not a.is_empty() {
-    prove (a + b)[1..] == a[1..] + b
     ways_in_two_parts(a[1..], b, k - 1, chosen + [a[0]], passes)
     ways_in_two_parts(a[1..], b, k, chosen, passes)
-    prove every set in subsets(a[1..]) { chosen + ([a[0]] + set) == chosen + [a[0]] + set }
-    prove subsets(a[1..])
-        .map(rest => [a[0]] + rest)
-        .sum(set => ways(b, k - set.size, chosen + set, passes))
-      == subsets(a[1..]).sum(set => ways(b, k - 1 - set.size, chosen + [a[0]] + set, passes))
   }
 }
 
@@ -256,6 +248,5 @@ pub proof fn sum_by_size(items: [Int], end: Int, value: fn([Int]) -> Int) {
   if end > 0 {
     sum_by_size(items, end - 1, value)
     subsets_are_choices(items, end - 1)
-    filter_sum(subsets(items), set => set.size == end - 1, value)
   }
 }

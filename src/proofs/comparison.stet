@@ -62,8 +62,6 @@ proof fn larger_set_loses(placement: Placement, k: Int, dead: [Int], failed: [In
   claim any_lost(placement.pieces, dead, failed)
 
   risk.disks_outside_differ(placement, [])
-  choices.distinct_items(failed)
-  choices.distinct_items(failed[..k])
   choices.each_set_is_chosen_once(placement.disks_outside([]), failed[..k])
   fewer =
     placement.combinations([], k).first_where(each => is_permutation(each, failed[..k])) else never

@@ -71,9 +71,6 @@ proof fn safe_in_each_pool(
   require are_on(ours, a), are_on(theirs, b), are_apart(a, b)
   require every disk in set { a.has(disk) }, every disk in rest { b.has(disk) }
   claim is_safe(ours + theirs, set + rest) == (is_safe(ours, set) and is_safe(theirs, rest))
-
-  prove every exposure in ours { exposure.is_lost(set + rest) == exposure.is_lost(set) }
-  prove every exposure in theirs { exposure.is_lost(set + rest) == exposure.is_lost(rest) }
 }
 
 proof fn safe_or_losing(exposures: [Exposure], disks: [Int], k: Int) {
@@ -127,6 +124,4 @@ proof fn losing_by_safe(counted: [Exposure], a: [Int], exposures: [Exposure], b:
 proof fn parts_are_apart(a: [Int], b: [Int], disks: [Int]) {
   require is_permutation(a + b, disks), has_no_repeats(disks)
   claim has_no_repeats(a) and are_apart(a, b)
-
-  prove every disk in a { a.count_of(disk) + b.count_of(disk) == disks.count_of(disk) }
 }
