@@ -161,18 +161,25 @@ combinations, and `at least 1 in 2, at most 75%` in the range.
 
 ## Speed
 
-Separate groups and rings of narrow stripes are quick at any limit: on 60 disks, six RAID groups of
-8+2 or a ring of 4+2 stripes take a second or so at most. Pieces that overlap more are harder, even in
-a regular layout, and each extra failure can cost several times as much. A ring of 8+3 stripes on 60
-disks takes 4 s up to 8 failures, and over 20 s up to 10. Scattered at random on 48 disks, 4,096
-pieces of 8+3 take 0.1 s up to 4 failures and 4 s up to 6. Up to 4, 400,000 of them take 12 s, and a
-million pieces with three copies take 2 s. Nothing is printed until all the counts are done.
+These times are on four cores. Nothing is printed until all the counts are done.
 
-The overall chance adds little on up to a dozen racks: 1,000 scattered pieces on 48 disks in 6 racks
-take 0.1 s at the default limit. But it goes through every set of dead racks within the limit, unless
-Q is 0, so many racks are slower. With 1,000 pieces of 8+4 at the default limit, 24 racks take under a
-second and 48 take 5 s. A limit that covers all of 20 racks takes over 10 s even for RAID groups, and
-each further rack doubles that.
+Pools that share no disk are counted one at a time, so they take about as long together as they do
+alone. On 60 disks, six RAID groups of 8+2, or five pools of 12 with 160 pieces each, take under 0.1 s
+at any limit. One piece that's on two pools makes them one. A ring of 4+2 stripes takes a second or so
+at any limit. Pieces that overlap more are harder, even in a regular layout, and each extra failure can
+cost several times as much. A ring of 8+3 stripes on 60 disks takes 4 s up to 8 failures, and about
+20 s up to 10.
+
+Scattered at random on 48 disks, 4,096 pieces of 8+3 take 0.1 s up to 4 failures and 3 s up to 6. Up to
+4, 400,000 of them take 3 s, and so do as many that have each fragment in a different one of 12 racks.
+A million pieces with three copies take 2 s.
+
+The overall chance goes through the pieces for every set of dead racks within the limit, unless Q is 0.
+That adds little on a few racks: 1,000 scattered pieces on 48 disks in 6 racks take 0.1 s at the default
+limit, and the five pools above, in 6 racks, take no longer at any limit. The 400,000 pieces in 12 racks
+take 6 to 12 s. With 1,000 pieces of 8+4 at the default limit, 24 racks take under a second and 48 take
+2 s. A limit that covers all of 20 racks takes about 10 s even for RAID groups, and each further rack
+doubles that.
 
 ## How sure it is
 
@@ -192,7 +199,8 @@ each in its right place and under the right name, is only tested.
 - **Counts and amounts.** With no dead rack and with each one, there's a row for every number of
   failed disks up to the limit, or until the disks run out. Its combinations, losing count and amount
   lost are what trying every set of that many disks would give, so a set that destroys several pieces
-  counts once. The rows of "any one rack" are the sums over the racks.
+  counts once, however the pieces are pooled or spread. The rows of "any one rack" are the sums over
+  the racks.
 - **Warnings.** A warning's disks are all different, hold data and are outside the dead rack. With
   that rack they lose at least one piece, and the pieces found are exactly those that they lose. No
   fewer disks lose anything. A warning is left out only when no set within the limit loses anything.
@@ -208,6 +216,10 @@ each in its right place and under the right name, is only tested.
   beaten by one that survives any k disks, and any fewer than k failures with a dead rack as one. A
   higher limit never changes a winner, unless the row of a rack and as many disks as the limit decided
   it.
+- **A tie.** A higher limit never breaks a tie if every combination in the last row of "No dead rack"
+  loses something. That every other tie gets its note is only tested.
+- **Names.** Two maps that are compared are never given the same name. That they're numbered only when
+  they would be the same, and how, is only tested.
 - **The overall chance.** Its rows, the uncounted chance and both ends of the range are what adding up
   every set of dead racks with every set of failed disks would give. The true chance of losing
   something is never outside the range, and a higher limit never widens the range. Here and below, the
@@ -235,6 +247,7 @@ src/outcomes.stet. The longer lemmas are in src/proofs/.
   factor divides both numbers.
 - A warning has as many disks as the first row that counts a loss. The two are found in unrelated
   ways.
+- Two maps that are compared have as many combinations in each row. The proof about a tie rests on that.
 
 **Only tested**
 - What's printed. On small random maps, every number in the tables, the names in the warnings, the
@@ -253,4 +266,5 @@ src/outcomes.stet. The longer lemmas are in src/proofs/.
   tested with each of their line breaks removed.
 - That large maps get an answer. Tests compare every row of random sites of 60 to 110 disks with a
   second model, and test/large.sh checks known counts on 48, 60 and 100 disks, and overall chances on
-  48 and 60.
+  48 and 60. Random sites of crowded pools are compared with that model at any limit, and test/speed.sh
+  runs pools and maps of up to 400,000 pieces against a clock.
