@@ -1,10 +1,7 @@
 # Notes
 
 ## Open questions about the spec
-- How should `--one-in` write a chance that's less than a certainty, but whose N rounds to 1? That's
-  any chance above 2/3, and an "at most" above 1/2. The ticket's rounding gives `1 in 1`, which rule 3
-  forbids. For now such a chance is written as it is without the option, as in `3/4 = 75%` or
-  `at most 55.55...%`. Another way would be to give N decimals, as in `1 in 1.33`.
+None.
 
 ## Rules that must always hold
 1. A piece is lost exactly when fewer of its copies or fragments remain than it needs.
@@ -50,6 +47,8 @@
   leaves out a rack that has too few disks outside it.
 - A decimal is cut off, never rounded, after four significant digits or its first decimal place,
   whichever is later. It ends in "..." if digits were cut, and then stands for the exact value.
+- With `--one-in`, a chance below 1 whose N would round to 1 is written as it is without the option, as
+  in `3/4 = 75%` or `at most 55.55...%`. That's any chance above 2/3, and an "at most" above 1/2.
 - With `--one-in`, N is written in full, however long it is. Each chance is rounded by itself, so the
   rows needn't add up to "at least", and a map may be called safer though the printed ranges overlap.
 - Lines of a map may come in any order. A name is any word with no control characters or marks

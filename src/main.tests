@@ -1223,6 +1223,22 @@ test "with --one-in, a risk that would read as 1 in 1 is written as it is withou
   })
 }
 
+test "with --one-in, one end of a range may keep its percentage" with scenarios {
+  wide = single + "piece r size 1 needs 1 on b1\n"
+  expected = """
+    Not counted: more than 1 failure, with a chance of 1 in 4
+    Chance of loss: at least 1 in 4, at most 57.81...%
+    Expected amount lost: 0.75
+    Most at risk: 3 pieces (p q r), with a chance of 1 in 4
+
+    """
+  with_tool(() => {
+    write_file("wide.map", wide)
+    report = run_command("wide.map --up-to 1 --disk-chance 1/4 --one-in").stdout
+    expect report.ends_with(expected) and report.contains(" 3  3/4 = 75% ")
+  })
+}
+
 fn cells_of(line: Str) -> List<Text> {
   line.split_text("  ").map(cell => Text(cell.trim())).filter(cell => not cell.is_empty())
 }
