@@ -81,9 +81,9 @@ larger one then does too. Otherwise the line after `Tie:` is:
 
     Note: a higher limit could break the tie.
 
-A control character in a file's name, or a byte that isn't UTF-8, is printed as `�`. If two names would
-then be the same, or one file is given twice, the report adds ` (1)` to the first and ` (2)` to the
-second, as in `Better: caf�.map (2), with ...`.
+A control character in a file's name, or a byte that isn't UTF-8, is printed as `�`. If two names
+would then be the same, or one file is given twice, the report adds ` (1)` to the first and ` (2)` to
+the second, as in `Better: caf�.map (2), with ...`.
 
 The exit code is 0 for a report, even one with warnings, 1 for a mistake in a map or maps that don't
 match, 2 for a wrong option or a file that can't be read, and 3 if the output can't be written.
