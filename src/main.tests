@@ -2,16 +2,15 @@
 import random
 import server/scenarios { CommandResult, run_command, start_command, write_file }
 import ./chance_model { Outcome, weight_of }
+import ./end_to_end/maps {
+  across, four_disks, lopsided, mail, mirror, racks, single, spread, three_copies, three_unevenly,
+  two_copies,
+}
+import ./end_to_end/printed {
+  cells_of, chances_in, notes_under, read_back, rows_under, without_chances,
+}
 import ./model { Tally, World }
 import ./one_in_model
-
-const racks = "rack east holds e1 e2\nrack west holds w1 w2\n"
-
-// Two mirrored pieces, each with a copy in both racks.
-const across = racks + "piece a size 10 needs 1 on e1 w1\npiece b size 5 needs 1 on e2 w2\n"
-
-// The same pieces, with both copies of one in the same rack.
-const lopsided = racks + "piece a size 10 needs 1 on e1 w1\npiece b size 5 needs 1 on e1 e2\n"
 
 fn with_tool(scene: fn()) {
   scenarios.run(
@@ -171,24 +170,6 @@ test "two maps get a report each, and a verdict that says where the loser wins" 
   })
 }
 
-const four_disks = "rack a holds a1 a2\nrack b holds b1 b2\n"
-const single = four_disks + "piece p size 1 needs 1 on a1\npiece q size 1 needs 1 on a2\n"
-const mirror = four_disks + "piece p size 1 needs 1 on a1 a2\npiece q size 1 needs 1 on b1 b2\n"
-
-const six_disks = "rack a holds a1 a2 a3\nrack b holds b1 b2 b3\n"
-
-const two_copies = six_disks + """
-  piece p size 5 needs 1 on a1 b1
-  piece q size 5 needs 1 on a1 b1
-  piece r size 5 needs 1 on a1 b1
-  """
-
-const three_copies = six_disks + """
-  piece p size 5 needs 1 on a1 b1 b2
-  piece q size 5 needs 1 on a2 b2 b3
-  piece r size 5 needs 1 on a3 b1 b3
-  """
-
 // Compares two maps, each given with its file's name, and returns what follows their own reports.
 fn compare(first: (Str, Str), second: (Str, Str), limit: Int) -> Text {
   write_file(first.0, first.1)
@@ -257,39 +238,37 @@ test "a verdict by a rack and as many disks as the limit says that it could chan
 test "so does one by a rack at a limit of 0, ahead of the note on sizes" with scenarios {
   larger = four_disks + "piece p size 1 needs 1 on a1 b1\npiece q size 2 needs 1 on a2 b2\n"
   expected = """
-    failure  mirror.map  across.map  better
+    failure  mirror.map  larger.map  better
     0 disks           0           0  tie
-    a rack            2           0  across.map
+    a rack            2           0  larger.map
 
-    Better: across.map, with 0 against 2 for the failure of a rack.
+    Better: larger.map, with 0 against 2 for the failure of a rack.
     Note: a higher limit could change the winner.
     Note: the maps hold different amounts of data, 2 and 3.
 
     """
   with_tool(() => {
-    expect compare(("mirror.map", mirror), ("across.map", larger), 0) == expected
+    expect compare(("mirror.map", mirror), ("larger.map", larger), 0) == expected
   })
 }
 
-const spread = four_disks + "piece p size 1 needs 1 on a1 b1\npiece q size 1 needs 1 on a2 b2\n"
-
 test "the rows keep their order until the disks run out" with scenarios {
   expected = """
-    failure             mirror.map  across.map  better
+    failure             mirror.map  spread.map  better
     0 disks                      0           0  tie
     1 disk                       0           0  tie
-    a rack                       2           0  across.map
+    a rack                       2           0  spread.map
     2 disks                      2           2  tie
     a rack and 1 disk            4           4  tie
     3 disks                      4           4  tie
     a rack and 2 disks           2           2  tie
     4 disks                      1           1  tie
 
-    Better: across.map, with 0 against 2 for the failure of a rack.
+    Better: spread.map, with 0 against 2 for the failure of a rack.
 
     """
   with_tool(() => {
-    expect compare(("mirror.map", mirror), ("across.map", spread), 9) == expected
+    expect compare(("mirror.map", mirror), ("spread.map", spread), 9) == expected
   })
 }
 
@@ -447,13 +426,6 @@ test "a reader that goes away ends the tool with 141" with scenarios {
   })
 }
 
-// Returns the words of each row of the table that follows this title.
-fn rows_under(title: Str, report: Str) -> List<List<Text>> {
-  (_, rest) = report.cut_text("\n{title}\n")
-  (grid, _) = (rest else panic("there's no table '{title}'")).cut_text("\n\n")
-  grid.lines()[1..].map(line => line.words().map(word => Text(word)))
-}
-
 fn lowest_terms(top: Int, bottom: Int) -> Text {
   common = top.gcd(bottom)
   if common == bottom { "{top / common}" } else { "{top / common}/{bottom / common}" }
@@ -597,13 +569,6 @@ fn write_with_remarks(name: Str, world: World, seed: u64) -> List<Text> {
   lines.flat_map(line => line.1)
 }
 
-// Returns the lines between a map's heading and its first table.
-fn notes_under(name: Str, report: Str) -> List<Text> {
-  (_, rest) = "\n{report}".cut_text("\n{name}: ")
-  (opening, _) = (rest else panic("there's no report on {name}")).cut_text("\n\n")
-  opening.lines()[1..].map(line => Text(line))
-}
-
 test "each map's note names every disk that holds nothing, and no other" (seed: u64, step: u8)
     with scenarios {
   one = model.random_world(seed)
@@ -630,8 +595,6 @@ fn added_by(chances: Str, map: Str, options: Str) -> Text {
   expect run.exit_code == 0 and run.stderr == ""
   run.stdout.strip_prefix("{plain}\n") else panic("the rest of the report has changed")
 }
-
-const mail = four_disks + "piece mail size 100 needs 1 on a1 b1\n"
 
 test "the chances add an overall chance of loss to the end of the report" with scenarios {
   expected = """
@@ -795,12 +758,6 @@ fn safety(first: (Str, Str), second: (Str, Str), limit: Int, chances: Str) -> Te
 
 const too_close = "Too close to call at these chances: raise the limit.\n"
 const equally_safe = "Equally safe at these chances.\n"
-
-const three_unevenly = six_disks + """
-  piece p size 5 needs 1 on a1 b1 b2
-  piece q size 5 needs 1 on a1 a2 b1
-  piece r size 6 needs 1 on a3 b2 b3
-  """
 
 test "the safer map may not be the better one, and its line comes last" with scenarios {
   two: (Str, Str) = ("two.map", two_copies)
@@ -1239,25 +1196,6 @@ test "with --one-in, one end of a range may keep its percentage" with scenarios 
   })
 }
 
-fn cells_of(line: Str) -> List<Text> {
-  line.split_text("  ").map(cell => Text(cell.trim())).filter(cell => not cell.is_empty())
-}
-
-// Returns the cells of each line of a report, with the chances of loss left out.
-fn without_chances(report: Str) -> List<List<Text>> {
-  var lines = List<List<Text>>(), column: Int? = none
-  for line in report.lines() {
-    if line.is_empty() or line.starts_with("Not counted: ") { column = none }
-    var cells = cells_of(line)
-    if column is some(at) { _ = cells.remove(at) } else { column = cells.find("chance of loss") }
-    if line.starts_with("Chance of loss: ") { cells = ["Chance of loss"] }
-    if line.cut_text(", with a chance of ") is (opening, some(_)) { cells = [opening] }
-    lines.push(cells)
-  }
-
-  lines
-}
-
 test "--one-in changes nothing but the chances, and the tables' are the model's" (seed: u64)
     with scenarios {
   set_time_limit(120s)
@@ -1278,33 +1216,6 @@ test "--one-in changes nothing but the chances, and the tables' are the model's"
       expect cells_of(run.stdout.lines()[at])[3] == expected
     }
   })
-}
-
-// Returns the chances in what `added_by` returned: the rows, what isn't counted, the range's two
-// ends, and that of the pieces most at risk, if there are any.
-fn chances_in(added: Str) -> List<Text> {
-  var found = List<Text>()
-  for line in added.lines()[2..] {
-    if cells_of(line) is [_, chance] { found.push(chance) }
-    if line.cut_text(", with a chance of ") is (_, some(chance)) { found.push(chance) }
-    if line.strip_prefix("Chance of loss: at least ") is some(ends) {
-      for end in ends.split_text(", at most ") { found.push(end) }
-    }
-  }
-
-  found
-}
-
-// Returns the least and the most that a printed chance can stand for, and what they're out of.
-fn read_back(chance: Str) -> (Int, Int, Int) {
-  if chance.strip_prefix("1 in ") is some(n) {
-    return (1, 1, n.replace(",", "").to_int() else panic("not a number"))
-  }
-
-  number = chance.trim_suffix("%").trim_suffix("...")
-  digits = number.replace(".", "").to_int() else panic("not a number")
-  places = (number.cut('.').1 else "").size
-  (digits, digits + Int(chance.contains("...")), 100 * 10.pow(places))
 }
 
 test "with --one-in, the overall chances are the model's, and the printed range holds the true one" (
