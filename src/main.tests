@@ -1,5 +1,4 @@
 // These tests run the real main on a simulated machine.
-import random
 import server/scenarios { CommandResult, run_command, start_command, write_file }
 import ./chance_model { Outcome, weight_of }
 import ./end_to_end/maps {
@@ -12,7 +11,8 @@ import ./end_to_end/printed {
 import ./model { Tally, World }
 import ./one_in_model
 
-fn with_tool(scene: fn()) {
+// Runs a scene on a machine that has the tool and four maps.
+pub fn with_tool(scene: fn()) {
   scenarios.run(
     main,
     autostart: false,
@@ -26,60 +26,8 @@ fn with_tool(scene: fn()) {
   )
 }
 
-fn refusal(exit_code: u8, message: Str) -> CommandResult {
+pub fn refusal(exit_code: u8, message: Str) -> CommandResult {
   CommandResult { exit_code, stderr: "diskloss: {message}\n" }
-}
-
-test "reports on one map" with scenarios {
-  expected = """
-    across: 4 disks in 2 racks, 2 pieces of total size 15
-
-    No dead rack
-    failed  combinations  losing  chance of loss   expected amount lost
-         0             1       0  0 = 0%           0
-         1             4       0  0 = 0%           0
-         2             6       2  1/3 = 33.33...%  5/2 = 2.5
-         3             4       4  1 = 100%         15/2 = 7.5
-         4             1       1  1 = 100%         15
-
-    Any one rack dead, and failed disks in the others
-    failed  combinations  losing  chance of loss  expected amount lost
-         0             2       0  0 = 0%          0
-         1             4       4  1 = 100%        15/2 = 7.5
-         2             2       2  1 = 100%        15
-
-    Warning: losing 2 disks (e1 w1) destroys 1 piece (a)
-    Warning: losing rack east and 1 disk (w1) destroys 1 piece (a)
-    Warning: losing rack west and 1 disk (e1) destroys 1 piece (a)
-
-    """
-  with_tool(() => {
-    expect run_command("across") == CommandResult { stdout: expected }
-  })
-}
-
-test "--each-rack adds a table for each rack" with scenarios {
-  expected = """
-    Rack east dead, and failed disks in the others
-    failed  combinations  losing  chance of loss  expected amount lost
-         0             1       1  1 = 100%        5
-
-    Rack west dead, and failed disks in the others
-    failed  combinations  losing  chance of loss  expected amount lost
-         0             1       0  0 = 0%          0
-    """
-  with_tool(() => {
-    expect run_command("lopsided -n 0 --each-rack").stdout.contains(expected)
-  })
-}
-
-test "a rack that loses data by itself is a warning, and no loss means none" with scenarios {
-  with_tool(() => {
-    expect run_command("lopsided -n 0").stdout
-      .ends_with("\n\nWarning: losing rack east destroys 1 piece (b)\n")
-    expect run_command("across -n 0").stdout
-      .ends_with("\n\nNo warnings: none of these combinations loses data.\n")
-  })
 }
 
 test "the limit may be 0 or more than there are disks, but not negative" with scenarios {
@@ -88,58 +36,6 @@ test "the limit may be 0 or more than there are disks, but not negative" with sc
     expect not run_command("across -n 1").stdout.contains("1/3")
     expect run_command("across --up-to 1000000000000") == run_command("across")
     expect run_command("across --up-to -1").exit_code == 2
-  })
-}
-
-test "the disks that a remark on a rack's line adds are counted, and named" with scenarios {
-  site = """
-    rack b holds b1 b2# spare
-    rack a holds a1 a2 // old shelf
-    piece p size 1 needs 1 on a1 b1
-    piece q size 0 needs 1 on a2 b1
-    """
-  expected = """
-    site.map: 8 disks in 2 racks, 2 pieces of total size 1
-    Note: no piece is on 5 disks (b2# spare // old shelf).
-
-    No dead rack
-    failed  combinations  losing  chance of loss    expected amount lost
-         0             1       0  0 = 0%            0
-         1             8       0  0 = 0%            0
-         2            28       2  1/14 = 7.142...%  1/28 = 0.03571...
-
-    Any one rack dead, and failed disks in the others
-    failed  combinations  losing  chance of loss    expected amount lost
-         0             2       0  0 = 0%            0
-         1             8       3  3/8 = 37.5%       1/4 = 0.25
-         2            13       9  9/13 = 69.23...%  6/13 = 0.4615...
-
-    Warning: losing 2 disks (b1 a1) destroys 1 piece (p)
-    Warning: losing rack b and 1 disk (a1) destroys 1 piece (p)
-    Warning: losing rack a and 1 disk (b1) destroys 2 pieces (p q)
-
-    """
-  with_tool(() => {
-    write_file("site.map", site)
-    expect run_command("site.map --up-to 2") == CommandResult { stdout: expected }
-  })
-}
-
-test "a comment adds no disks, and puts no piece on one" with scenarios {
-  site = """
-    piece p size 7 needs 1 on a1 b1 b2 # not a2
-    rack a holds a1 a2 # old shelf
-    rack b holds b1 b2
-    """
-  opening = """
-    site.map: 4 disks in 2 racks, 1 piece of total size 7
-    Note: no piece is on 1 disk (a2).
-
-    No dead rack
-    """
-  with_tool(() => {
-    write_file("site.map", site)
-    expect run_command("site.map --up-to 0").stdout.starts_with(opening)
   })
 }
 
@@ -377,96 +273,11 @@ test "maps of different disks aren't compared" with scenarios {
   })
 }
 
-test "a map that's wrong or missing gets a message and no report" with scenarios {
-  with_tool(() => {
-    expect run_command("typo") == refusal(1, "typo:3: no rack holds disk e3")
-    expect run_command("empty") == refusal(1, "empty: the map has no pieces")
-    expect run_command("absent") == refusal(2, "absent: no such file or folder")
-  })
-}
-
-test "a piece that has run into a comment gets a message and no report" with scenarios {
-  start = "rack a holds a1\nrack b holds b1\npiece p size 1 needs 1 on a1 b1"
-  message = "piece q is inside a comment: is a line break missing?"
-  with_tool(() => {
-    write_file("site.map", "{start} # mirrorpiece q size 1 needs 1 on a1\n")
-    expect run_command("site.map") == refusal(1, "site.map:3: {message}")
-
-    joined = "# The end of pool one.piece q size 20 needs 1 on a1"
-    write_file("site.map", "{start}\n{joined}\npiece r size 1 needs 1 on a1 b1\n")
-    expect run_command("site.map") == refusal(1, "site.map:4: {message}")
-  })
-}
-
-test "a piece may be commented out, and a comment may speak of pieces" with scenarios {
-  commented = """
-    # Format:piece NAME size N needs K on DISK...
-    rack a holds a1
-    rack b holds b1
-    piece p size 1 needs 1 on a1 b1 # was piece p size 1 needs 1 on a1
-    #piece q size 1 needs 1 on a1
-    ##piece r size 1 needs 1 on b1
-    # piece s size 1 needs 1 on a1
-    # the centerpiece of the site
-    """
-  with_tool(() => {
-    write_file("site.map", "rack a holds a1\nrack b holds b1\npiece p size 1 needs 1 on a1 b1")
-    plain = run_command("site.map").stdout
-    write_file("site.map", commented)
-    expect run_command("site.map") == CommandResult { stdout: plain }
-    expect plain.starts_with("site.map: 2 disks in 2 racks, 1 piece of total size 1\n")
-  })
-}
-
 test "a reader that goes away ends the tool with 141" with scenarios {
   with_tool(() => {
     process = start_command("across")
     process.close_output()
     expect process.wait_for_exit(1m) == 141
-  })
-}
-
-fn lowest_terms(top: Int, bottom: Int) -> Text {
-  common = top.gcd(bottom)
-  if common == bottom { "{top / common}" } else { "{top / common}/{bottom / common}" }
-}
-
-// A decimal is cut off after at least four significant digits.
-fn check_decimal(text: Str, top: Int, bottom: Int) {
-  shown = text.trim_suffix("%").trim_suffix("...").to_float() else panic("not a number")
-  exact = F64(top) / F64(bottom)
-  expect exact * 0.999 <= shown <= exact
-}
-
-fn check_table(title: Str, report: Str, tallies: [Tally]) {
-  rows = rows_under(title, report)
-  expect rows.size == tallies.size
-  for failures, tally in tallies {
-    row = rows[failures]
-    expect row[..3] == ["{failures}", "{tally.combinations}", "{tally.losing}"]
-    expect row[3] == lowest_terms(tally.losing, tally.combinations)
-    check_decimal(row[5], 100 * tally.losing, tally.combinations)
-    expect row[6] == lowest_terms(tally.amount_lost, tally.combinations)
-    check_decimal(row[row.size - 1], tally.amount_lost, tally.combinations)
-  }
-}
-
-test "every number that's printed in a table is the model's" (seed: u64) with scenarios {
-  world = model.random_world(seed)
-  limit = Int(seed % 10)
-  with_tool(() => {
-    write_file("drawn", world.map_text())
-    report = run_command("drawn -n {limit} --each-rack").stdout
-    check_table("No dead rack", report, world.tallies([none], limit))
-    check_table(
-      "Any one rack dead, and failed disks in the others",
-      report,
-      world.tallies(world.every_rack(), limit),
-    )
-    for rack in 0..world.rack_count {
-      title = "Rack r{rack} dead, and failed disks in the others"
-      check_table(title, report, world.tallies([rack], limit))
-    }
   })
 }
 
@@ -532,57 +343,6 @@ test "unless the report says that it could, a higher limit never breaks a tie" (
 
       last = one.tallies([none], limit)[limit]
       expect verdict.contains(tie_note) == (is_tie and last.losing < last.combinations)
-    }
-  })
-}
-
-// What may follow a rack's disks, and the disks that it adds. R stands for the rack's name. The
-// Cyrillic letter looks like a d.
-const remarks: List<(Text, Text)> = [
-  ("", ""),
-  (" # old shelf", ""),
-  (" #spare", ""),
-  (" //R shelf-R", "//R shelf-R"),
-  (" new-R# spare-R", "new-R# spare-R"),
-  (" (R) # and a comment", "(R)"),
-  (" \u{501}0R", "\u{501}0R"),
-]
-
-// Writes a map whose racks may have remarks, with its lines in any order. Returns the disks that
-// no piece is on, in the file's order.
-fn write_with_remarks(name: Str, world: World, seed: u64) -> List<Text> {
-  var rng = random.new(seed), lines = List<(Text, List<Text>)>()
-  for at, line in world.map_text().lines() {
-    if at >= world.rack_count {
-      lines.push((line, []))
-      continue
-    }
-
-    (remark, added) = remarks[rng.below(remarks.size)]
-    spares = world.disks_in(at).filter(disk => not world.pieces.any(piece => piece.disks.has(disk)))
-    strays = added.words().map(word => word.replace("R", "r{at}"))
-    lines.push((line + remark.replace("R", "r{at}"), spares.map(disk => "d{disk}") + strays))
-  }
-
-  rng.shuffle(edit lines)
-  write_file(name, lines.map(line => line.0).join("\n"))
-  lines.flat_map(line => line.1)
-}
-
-test "each map's note names every disk that holds nothing, and no other" (seed: u64, step: u8)
-    with scenarios {
-  one = model.random_world(seed)
-  two = one.with_pieces_moved(Int(step))
-  with_tool(() => {
-    for_one = write_with_remarks("one", one, seed)
-    for_two = write_with_remarks("two", two, seed)
-    compared = run_command("one two -n {seed % 3}").stdout
-    for (name, empty) in [("one", for_one), ("two", for_two)] {
-      count = if empty.size == 1 { "1 disk" } else { "{empty.size} disks" }
-      note = "Note: no piece is on {count} ({empty.join(" ")})."
-      expected: List<Text> = if empty.is_empty() { [] } else { [note] }
-      expect notes_under(name, run_command("{name} -n 0").stdout) == expected
-      expect notes_under(name, compared) == expected
     }
   })
 }
