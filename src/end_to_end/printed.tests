@@ -1,5 +1,9 @@
 // Takes a printed report apart.
 
+pub const tie_note = "Note: a higher limit could break the tie.\n"
+pub const too_close = "Too close to call at these chances: raise the limit.\n"
+pub const equally_safe = "Equally safe at these chances.\n"
+
 // Returns the words of each row of the table that follows this title.
 pub fn rows_under(title: Str, report: Str) -> List<List<Text>> {
   (_, rest) = report.cut_text("\n{title}\n")
