@@ -1,3 +1,10 @@
+pub fn chances_of(disk: Str, rack: Str) -> Chances {
+  Chances {
+    disk: Chance.read(disk) else panic("not a chance"),
+    rack: Chance.read(rack) else panic("not a chance"),
+  }
+}
+
 fn value_of(text: Str) -> Text? { Chance.read(text).map(chance => chance.fraction().exact()) }
 
 test value_of {

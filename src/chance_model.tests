@@ -21,6 +21,10 @@ fn random_ratio(edit rng: random.Rng) -> Ratio {
 
 pub fn Ratio.written(self) -> Text { "{@top}/{@bottom}" }
 
+pub fn Rates.as_options(self) -> Text {
+  "--disk-chance {@disk.written()} --rack-chance {@rack.written()}"
+}
+
 // `weight` is its chance, out of all the outcomes' weights.
 pub data Outcome { weight: Int, dead_racks: Int, failures: Int, lost: List<Int> }
 
@@ -55,6 +59,10 @@ pub fn weight_of(all: [Outcome], happens: fn(Outcome) -> Bool) -> Int {
 }
 
 pub fn Outcome.loses(self) -> Bool { not @lost.is_empty() }
+
+pub fn counted_loss(all: [Outcome], limit: Int) -> Int {
+  weight_of(all, each => each.failures <= limit and each.loses())
+}
 
 // Worlds of up to five racks, whose pieces mostly survive a dead rack or two.
 pub fn random_world(seed: u64) -> World {

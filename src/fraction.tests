@@ -1,9 +1,9 @@
-fn fraction(numerator: u64, denominator: u64) -> Fraction {
+pub fn fraction_of(numerator: u64, denominator: u64) -> Fraction {
   Fraction { numerator: Nat.from_u64(numerator), denominator: Nat.from_u64(denominator) }
 }
 
 fn forms(numerator: u64, denominator: u64) -> Text {
-  value = fraction(numerator, denominator)
+  value = fraction_of(numerator, denominator)
   "{value.exact()} {value.decimal()} {value.percent()}"
 }
 
@@ -21,14 +21,14 @@ test forms {
 test "a chance reads as 0% or 100% only if it is" (losing: u32, safe: u32) {
   total = u64(losing) + u64(safe)
   if total == 0 { return }
-  shown = fraction(u64(losing), total).percent().trim_suffix("%").trim_suffix("...").to_float()
+  shown = fraction_of(u64(losing), total).percent().trim_suffix("%").trim_suffix("...").to_float()
   expect (shown == 0.0) == (losing == 0)
   expect (shown == 100.0) == (safe == 0)
 }
 
 test "lowest terms have the same value" (top: u16, bottom: u16) {
   if bottom == 0 { return }
-  text = fraction(u64(top), u64(bottom)).exact()
+  text = fraction_of(u64(top), u64(bottom)).exact()
   (numerator_text, denominator_text) = text.cut('/')
   numerator = numerator_text.to_int() else panic("not a number")
   denominator = (denominator_text else "1").to_int() else panic("not a number")

@@ -1,6 +1,6 @@
 // These tests run the real main on a simulated machine.
 import server/scenarios { CommandResult, run_command, start_command, write_file }
-import ./chance_model { Outcome, weight_of }
+import ./chance_model { counted_loss, weight_of }
 import ./end_to_end/comparing { compare }
 import ./end_to_end/maps {
   across, four_disks, lopsided, mail, mirror, racks, single, spread, three_copies, three_unevenly,
@@ -271,7 +271,7 @@ test "the last line is the model's, and a map that's called safer is" (seed: u64
   uncounted = weight_of(ours, each => each.failures > limit)
   lead = counted_loss(theirs, limit) - counted_loss(ours, limit)
   true_lead = weight_of(theirs, each => each.loses()) - weight_of(ours, each => each.loses())
-  chances = "--disk-chance {rates.disk.written()} --rack-chance {rates.rack.written()}"
+  chances = rates.as_options()
   with_tool(() => {
     line = safety(("one", one.map_text()), ("two", two.map_text()), limit, chances)
     if lead > uncounted {
@@ -284,10 +284,6 @@ test "the last line is the model's, and a map that's called safer is" (seed: u64
       expect line == too_close
     }
   })
-}
-
-fn counted_loss(all: [Outcome], limit: Int) -> Int {
-  weight_of(all, each => each.failures <= limit and each.loses())
 }
 
 const four_pieces = """
@@ -649,7 +645,7 @@ test "--one-in changes nothing but the chances, and the tables' are the model's"
     with scenarios {
   set_time_limit(120s)
   (one, rates) = (chance_model.random_world(seed), chance_model.random_rates(seed))
-  chances = "--disk-chance {rates.disk.written()} --rack-chance {rates.rack.written()}"
+  chances = rates.as_options()
   maps = if seed % 3 == 0 { "one" } else { "one two" }
   command = "{maps} -n {seed % 7} --each-rack" + if seed % 5 == 0 { "" } else { " {chances}" }
   with_tool(() => {
@@ -691,7 +687,7 @@ test "with --one-in, the overall chances are the model's, and the printed range 
     expected.push(one_in_model.written(chance, whole, one_in_model.nearest))
   }
 
-  chances = "--disk-chance {rates.disk.written()} --rack-chance {rates.rack.written()}"
+  chances = rates.as_options()
   with_tool(() => {
     plain = chances_in(added_by(chances, world.map_text(), "-n {limit}"))
     found = chances_in(added_by(chances, world.map_text(), "-n {limit} --one-in"))

@@ -76,6 +76,11 @@ pub fn World.tallies(self, dead_racks: [Int?], limit: Int) -> List<Tally> {
   tallies
 }
 
+pub fn lowest_terms(top: Int, bottom: Int) -> Text {
+  common = top.gcd(bottom)
+  if common == bottom { "{top / common}" } else { "{top / common}/{bottom / common}" }
+}
+
 pub fn World.every_rack(self) -> List<Int?> { List.filled_by(@rack_count, rack => some(rack)) }
 
 // The losing counts in the order that decides, so that the lesser list is the better one.

@@ -1,12 +1,9 @@
+import ./fraction { fraction_of }
 import ./one_in_model
-
-fn chance_of(top: u64, bottom: u64) -> Fraction {
-  Fraction { numerator: Nat.from_u64(top), denominator: Nat.from_u64(bottom) }
-}
 
 // To the nearest, up and down.
 fn forms(top: u64, bottom: u64) -> Text {
-  Rounding.all.map(rounding => written(chance_of(top, bottom), rounding) else "none").join("; ")
+  Rounding.all.map(rounding => written(fraction_of(top, bottom), rounding) else "none").join("; ")
 }
 
 test forms {
@@ -42,7 +39,7 @@ test "N is exact beyond what a float can hold" {
 test "each rounding agrees with the model" (losing: u16, safe: u32, shift: u8) {
   (top, bottom) = (Int(losing), losing + (Int(safe) >> (shift % 32)))
   if bottom == 0 { return }
-  chance = chance_of(u64(top), u64(bottom))
+  chance = fraction_of(u64(top), u64(bottom))
   expect written(chance, :nearest) == one_in_model.written(top, bottom, one_in_model.nearest)
   expect written(chance, :up) == one_in_model.written(top, bottom, one_in_model.up)
   expect written(chance, :down) == one_in_model.written(top, bottom, one_in_model.down)

@@ -1,16 +1,11 @@
-import ./chance { Chance }
+import ./chance { chances_of }
 import ./chance_model { Rates, weight_of }
 import ./map_file
 import ./model { Stored, World }
 
 fn range_of(world: World, disk: Str, rack: Str, limit: Size) -> Range {
   placement = map_file.parse(world.map_text())
-  chances = Chances {
-    disk: Chance.read(disk) else panic("not a chance"),
-    rack: Chance.read(rack) else panic("not a chance"),
-  }
-
-  range(placement, risk.assess(placement, limit), chances, limit)
+  range(placement, risk.assess(placement, limit), chances_of(disk, rack), limit)
 }
 
 fn range_at(world: World, rates: Rates, limit: Size) -> Range {
@@ -32,10 +27,7 @@ test "each row, and the chance of what isn't counted, agree with the model" (see
   found = range_at(world, rates, limit)
   rows = List.filled_by(
     min(limit, world.rack_count) + 1,
-    dead => weight_of(
-      all,
-      each => each.dead_racks == dead and each.failures <= limit and each.loses(),
-    ),
+    dead => chance_model.counted_loss(all.filter(each => each.dead_racks == dead), limit),
   )
   uncounted = weight_of(all, each => each.failures > limit)
   expect found.by_dead_racks.map(row => out_of(whole, row)) == rows

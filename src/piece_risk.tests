@@ -1,17 +1,10 @@
+import ./chance { chances_of }
 import ./chance_model { weight_of }
 import ./map_file
+import ./model { lowest_terms }
 
 fn risks_of(map: Str, disk: Str, rack: Str) -> PieceRisks {
-  chances = Chances {
-    disk: Chance.read(disk) else panic("not a chance"),
-    rack: Chance.read(rack) else panic("not a chance"),
-  }
-
-  assess(map_file.parse(map), chances)
-}
-
-fn in_lowest_terms(top: Int, bottom: Int) -> Text {
-  Fraction { numerator: Nat.from_u64(u64(top)), denominator: Nat.from_u64(u64(bottom)) }.exact()
+  assess(map_file.parse(map), chances_of(disk, rack))
 }
 
 test "the expected amount and the pieces most at risk agree with the model" (seed: u64) {
@@ -25,8 +18,8 @@ test "the expected amount and the pieces most at risk agree with the model" (see
   highest = own.max() else panic("there's a piece")
 
   found = risks_of(world.map_text(), rates.disk.written(), rates.rack.written())
-  expect found.expected_loss.exact() == in_lowest_terms(amount, whole)
-  expect found.highest_chance.exact() == in_lowest_terms(highest, whole)
+  expect found.expected_loss.exact() == lowest_terms(amount, whole)
+  expect found.highest_chance.exact() == lowest_terms(highest, whole)
   expect found.most_at_risk.map(piece => piece.name)
     == pieces.filter(piece => highest > 0 and own[piece] == highest).map(piece => "p{piece}")
 }

@@ -2,6 +2,7 @@
 # Runs the built program, $PROGRAM, on maps of a real size. The rows that are expected of the
 # scattered maps come from a separate program that tried every combination.
 set -eu
+. "$(dirname "$0")/helpers.sh"
 
 # Prints 6 racks of 8 disks, and COUNT pieces that need NEEDS of WIDTH disks picked at random.
 scattered() {
@@ -32,10 +33,6 @@ raid_groups() {
   for g in "$@"; do
     echo "piece $g size 1 needs 8 on ${g}0 ${g}1 ${g}2 ${g}3 ${g}4 ${g}5 ${g}6 ${g}7 ${g}8 ${g}9"
   done
-}
-
-expect_row() {
-  tr -s ' ' < out | grep -qF -- "$1" || { echo "expected '$1' in: $(cat out)"; exit 1; }
 }
 
 scattered 1024 1 3 > copies

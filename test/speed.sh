@@ -2,16 +2,13 @@
 # Runs the built program, $PROGRAM, on maps that have to be answered quickly. Each run is allowed
 # several times what it needs, for the sake of slow machines.
 set -eu
+. "$(dirname "$0")/helpers.sh"
 
 # Runs the program for at most SECONDS, and saves its report in the file out.
 run_within() {
   seconds=$1
   shift
   timeout "$seconds" "$PROGRAM" "$@" > out || { echo "$*: no report within $seconds s"; exit 1; }
-}
-
-expect_row() {
-  tr -s ' ' < out | grep -qF -- "$1" || { echo "expected '$1' in: $(cat out)"; exit 1; }
 }
 
 # Prints DISKS disks in RACKS racks. Disk d is in rack d modulo RACKS.

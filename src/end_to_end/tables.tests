@@ -1,7 +1,7 @@
 // The report on one map: its tables and its warnings.
 import server/scenarios { CommandResult, run_command, write_file }
 import ../main { with_tool }
-import ../model { Tally }
+import ../model { Tally, lowest_terms }
 import ./printed { rows_under }
 
 test "reports on one map" with scenarios {
@@ -54,11 +54,6 @@ test "a rack that loses data by itself is a warning, and no loss means none" wit
     expect run_command("across -n 0").stdout
       .ends_with("\n\nNo warnings: none of these combinations loses data.\n")
   })
-}
-
-fn lowest_terms(top: Int, bottom: Int) -> Text {
-  common = top.gcd(bottom)
-  if common == bottom { "{top / common}" } else { "{top / common}/{bottom / common}" }
 }
 
 // A decimal is cut off after at least four significant digits.
