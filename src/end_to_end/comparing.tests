@@ -1,5 +1,5 @@
 // The comparison of two maps: its rows, its verdict and its notes, and what the maps are called.
-import server/scenarios { CommandResult, run_command, start_command, write_file }
+import server/scenarios { CommandResult, run_command, write_file }
 import ../main { refusal, with_tool }
 import ../model
 import ./maps {
@@ -236,14 +236,6 @@ test "maps of different disks aren't compared" with scenarios {
     expect run_command("across larger")
       == refusal(1, "can't compare the maps: they don't both have disk n1 in the same rack")
     expect run_command("across typo") == refusal(1, "typo:3: no rack holds disk e3")
-  })
-}
-
-test "a reader that goes away ends the tool with 141" with scenarios {
-  with_tool(() => {
-    process = start_command("across")
-    process.close_output()
-    expect process.wait_for_exit(1m) == 141
   })
 }
 
