@@ -1,5 +1,5 @@
-// A slow and obvious model of the overall chance of loss, written from the ticket's words. It tries
-// every outcome, with the disks of dead racks too, and calls nothing of the program's.
+// A slow and obvious model of the overall chance of loss, as README.md defines it. It tries every
+// outcome, with the disks of dead racks too, and calls nothing of the program's.
 import random
 import ./model { World }
 

@@ -24,7 +24,8 @@ test "every row agrees with the model" (seed: u64) {
     == world.every_rack().map(rack => world.tallies([rack], limit))
 }
 
-// With 60 to 110 disks, a dead rack leaves some on either side of the 64 that fit in a word.
+// At a limit of 2 the site is searched whole, and a dead rack leaves its 60 to 110 disks on either
+// side of the 64 that fit in a word. At higher limits it's split into many small pools.
 test "every row of a large site agrees with the product of its groups" (seed: u64) {
   set_time_limit(120s)
   site = model.random_site(seed, 60 + Int(seed % 46))
