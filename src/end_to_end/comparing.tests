@@ -304,3 +304,17 @@ test "unless the report says that it could, a higher limit never breaks a tie" (
     }
   })
 }
+
+test "a second map that's wrong, missing or has moved a disk gets a message and no report"
+    with scenarios {
+  piece = "piece p size 1 needs 1 on a1 b1\n"
+  with_tool(() => {
+    write_file("now.map", four_disks + piece)
+    write_file("moved.map", "rack a holds a1 a2 b2\nrack b holds b1\n{piece}")
+    write_file("typo.map", "{four_disks}{piece}\npiece q size 1 needs 1 on a2 b3\n")
+    expect run_command("now.map moved.map")
+      == refusal(1, "can't compare the maps: they don't both have disk b2 in the same rack")
+    expect run_command("now.map typo.map") == refusal(1, "typo.map:5: no rack holds disk b3")
+    expect run_command("now.map absent.map") == refusal(2, "absent.map: no such file or folder")
+  })
+}

@@ -1,5 +1,5 @@
 // The overall chance of loss, and which of two maps is safer.
-import server/scenarios { run_command, write_file }
+import server/scenarios { CommandResult, run_command, write_file }
 import ../chance_model { counted_loss, weight_of }
 import ../main { with_tool }
 import ./comparing { compare }
@@ -239,5 +239,162 @@ test "the last line is the model's, and a map that's called safer is" (seed: u64
     } else {
       expect line == too_close
     }
+  })
+}
+
+test "up to four of five racks may be dead at once" with scenarios {
+  site = """
+    rack a holds a1 a2
+    rack b holds b1 b2
+    rack c holds c1
+    rack d holds d1 d2 d3
+    rack e holds e1 e2
+    piece mail size 20 needs 1 on a1 b1 c1
+    piece video size 90 needs 3 on a2 b2 d1 d1 d2 e1 e2
+    piece keys size 1 needs 1 on a1 a2 b1 b2 c1 d1 d2 d3 e1 e2
+    """
+  expected = """
+    site.map: 10 disks in 5 racks, 3 pieces of total size 111
+
+    No dead rack
+    failed  combinations  losing  chance of loss      expected amount lost
+         0             1       0  0 = 0%              0
+         1            10       0  0 = 0%              0
+         2            45       0  0 = 0%              0
+         3           120       1  1/120 = 0.8333...%  1/6 = 0.1666...
+         4           210      17  17/210 = 8.095...%  104/21 = 4.952...
+
+    Any one rack dead, and failed disks in the others
+    failed  combinations  losing  chance of loss      expected amount lost
+         0             5       0  0 = 0%              0
+         1            40       0  0 = 0%              0
+         2           141      12  4/47 = 8.510...%    290/47 = 6.170...
+         3           287      71  71/287 = 24.73...%  120/7 = 17.14...
+         4           371     182  26/53 = 49.05...%   1740/53 = 32.83...
+
+    Warning: losing 3 disks (a1 b1 c1) destroys 1 piece (mail)
+    Warning: losing rack a and 2 disks (b1 c1) destroys 1 piece (mail)
+    Warning: losing rack b and 2 disks (a1 c1) destroys 1 piece (mail)
+    Warning: losing rack c and 2 disks (a1 b1) destroys 1 piece (mail)
+    Warning: losing rack d and 2 disks (a2 b2) destroys 1 piece (video)
+    Warning: losing rack e and 2 disks (a2 d1) destroys 1 piece (video)
+
+    If each disk fails with a chance of 2%, and each rack with 2%
+    dead racks  chance of loss
+             0  0.0008455...%
+             1  0.008862...%
+             2  0.04609...%
+             3  0.004049...%
+             4  0.00007530...%
+    Not counted: more than 4 failures, with a chance of 0.0002530...%
+    Chance of loss: at least 0.05992...%, at most 0.06017...%
+    Expected amount lost: 0.04974...
+    Most at risk: 1 piece (video), with a chance of 0.05389...%
+
+    """
+  with_tool(() => {
+    write_file("site.map", site)
+    expect run_command("site.map --up-to 4 --disk-chance 2% --rack-chance 1/50")
+      == CommandResult { stdout: expected }
+  })
+}
+
+test "maps that list their racks and disks in other orders may be equally safe" with scenarios {
+  left = """
+    rack a holds a1 a2 a3
+    rack b holds b1
+    piece p size 4 needs 1 on a1 b1
+    piece q size 4 needs 1 on a2 a3
+    """
+  right = """
+    rack b holds b1
+    rack a holds a3 a2 a1
+    piece p size 4 needs 1 on a3 b1
+    piece q size 4 needs 1 on a1 a2
+    """
+  expected = """
+    left.map: 4 disks in 2 racks, 2 pieces of total size 8
+
+    No dead rack
+    failed  combinations  losing  chance of loss   expected amount lost
+         0             1       0  0 = 0%           0
+         1             4       0  0 = 0%           0
+         2             6       2  1/3 = 33.33...%  4/3 = 1.333...
+         3             4       4  1 = 100%         4
+         4             1       1  1 = 100%         8
+
+    Any one rack dead, and failed disks in the others
+    failed  combinations  losing  chance of loss  expected amount lost
+         0             2       1  1/2 = 50%       2
+         1             4       2  1/2 = 50%       3
+         2             3       3  1 = 100%        4
+         3             1       1  1 = 100%        8
+
+    Warning: losing 2 disks (a1 b1) destroys 1 piece (p)
+    Warning: losing rack a destroys 1 piece (q)
+    Warning: losing rack b and 1 disk (a1) destroys 1 piece (p)
+
+    If each disk fails with a chance of 10%, and each rack with 5%
+    dead racks  chance of loss
+             0  1.795...%
+             1  5.267...%
+             2  0.25%
+    Not counted: more than 4 failures, with a chance of 0%
+    Chance of loss: at least 7.313...%, at most 7.313...%
+    Expected amount lost: 0.3221
+    Most at risk: 1 piece (q), with a chance of 5.95%
+
+    right.map: 4 disks in 2 racks, 2 pieces of total size 8
+
+    No dead rack
+    failed  combinations  losing  chance of loss   expected amount lost
+         0             1       0  0 = 0%           0
+         1             4       0  0 = 0%           0
+         2             6       2  1/3 = 33.33...%  4/3 = 1.333...
+         3             4       4  1 = 100%         4
+         4             1       1  1 = 100%         8
+
+    Any one rack dead, and failed disks in the others
+    failed  combinations  losing  chance of loss  expected amount lost
+         0             2       1  1/2 = 50%       2
+         1             4       2  1/2 = 50%       3
+         2             3       3  1 = 100%        4
+         3             1       1  1 = 100%        8
+
+    Warning: losing 2 disks (b1 a3) destroys 1 piece (p)
+    Warning: losing rack b and 1 disk (a3) destroys 1 piece (p)
+    Warning: losing rack a destroys 1 piece (q)
+
+    If each disk fails with a chance of 10%, and each rack with 5%
+    dead racks  chance of loss
+             0  1.795...%
+             1  5.267...%
+             2  0.25%
+    Not counted: more than 4 failures, with a chance of 0%
+    Chance of loss: at least 7.313...%, at most 7.313...%
+    Expected amount lost: 0.3221
+    Most at risk: 1 piece (q), with a chance of 5.95%
+
+    Combinations that lose data
+    failure             left.map  right.map  better
+    0 disks                    0          0  tie
+    1 disk                     0          0  tie
+    a rack                     1          1  tie
+    2 disks                    2          2  tie
+    a rack and 1 disk          2          2  tie
+    3 disks                    4          4  tie
+    a rack and 2 disks         3          3  tie
+    4 disks                    1          1  tie
+    a rack and 3 disks         1          1  tie
+
+    Tie: the counts are equal in every row.
+    Equally safe at these chances.
+
+    """
+  with_tool(() => {
+    write_file("left.map", left)
+    write_file("right.map", right)
+    expect run_command("left.map right.map --up-to 4 --disk-chance 0.1 --rack-chance 0.05")
+      == CommandResult { stdout: expected }
   })
 }

@@ -148,3 +148,32 @@ test "each map's note names every disk that holds nothing, and no other" (seed: 
     }
   })
 }
+
+test "a map may have a byte-order mark, CR LF, tabs and huge sizes" with scenarios {
+  site = "\u{feff}piece archive size 10000000000000000000001 needs +2 on n1 s1 s1 s2\r\n\r\n"
+    + "rack\tsüd\tholds\ts1 s2\r\n  rack nord holds n1\r\npiece a#1 size 007 needs 1 on s2 n1"
+  expected = """
+    dos.map: 3 disks in 2 racks, 2 pieces of total size 10000000000000000000008
+
+    No dead rack
+    failed  combinations  losing  chance of loss  expected amount lost
+         0             1       0  0 = 0%          0
+         1             3       0  0 = 0%          0
+         2             3       3  1 = 100%        20000000000000000000009/3 = 6666666666666666666669.6...
+
+    Any one rack dead, and failed disks in the others
+    failed  combinations  losing  chance of loss  expected amount lost
+         0             2       1  1/2 = 50%       10000000000000000000001/2 = 5000000000000000000000.5
+         1             3       3  1 = 100%        6666666666666666666672
+         2             1       1  1 = 100%        10000000000000000000008
+
+    Warning: losing 2 disks (s1 n1) destroys 1 piece (archive)
+    Warning: losing rack süd destroys 1 piece (archive)
+    Warning: losing rack nord and 1 disk (s1) destroys 1 piece (archive)
+
+    """
+  with_tool(() => {
+    write_file("dos.map", site)
+    expect run_command("dos.map --up-to 2") == CommandResult { stdout: expected }
+  })
+}

@@ -94,3 +94,83 @@ test "every number that's printed in a table is the model's" (seed: u64) with sc
     }
   })
 }
+
+// Two crowded sets of 8 disks that one piece joins, a pool of 3 disks and a spare. It has enough
+// pieces to be thinned.
+const pools: [u8] = embed "pools.map"
+
+test "a map that is thinned and split into pools has exact tables" with scenarios {
+  expected = """
+    pools.map: 20 disks in 4 racks, 302 pieces of total size 903
+    Note: no piece is on 1 disk (d19).
+
+    No dead rack
+    failed  combinations  losing  chance of loss        expected amount lost
+         0             1       0  0 = 0%                0
+         1            20       0  0 = 0%                0
+         2           190       3  3/190 = 1.578...%     3/95 = 0.03157...
+         3          1140      53  53/1140 = 4.649...%   7/76 = 0.09210...
+         4          4845     582  194/1615 = 12.01...%  3628/4845 = 0.7488...
+         5         15504    4086  681/2584 = 26.35...%  23689/7752 = 3.055...
+
+    Any one rack dead, and failed disks in the others
+    failed  combinations  losing  chance of loss       expected amount lost
+         0             4       0  0 = 0%               0
+         1            60       6  1/10 = 10%           1/5 = 0.2
+         2           420     206  103/210 = 49.04...%  829/140 = 5.921...
+         3          1820    1606  803/910 = 88.24...%  35957/1820 = 19.75...
+         4          5460    5460  1 = 100%             238229/5460 = 43.63...
+         5         12012   12012  1 = 100%             315459/4004 = 78.78...
+
+    Warning: losing 2 disks (d16 d17) destroys 1 piece (p301)
+    Warning: losing rack r0 and 1 disk (d17) destroys 1 piece (p301)
+    Warning: losing rack r1 and 1 disk (d16) destroys 1 piece (p301)
+    Warning: losing rack r2 and 1 disk (d16) destroys 1 piece (p301)
+    Warning: losing rack r3 and 2 disks (d8 d13) destroys 10 pieces (p3 p71 p129 ...)
+
+    """
+  with_tool(() => {
+    write_file("pools.map", pools)
+    expect run_command("pools.map --up-to 5") == CommandResult { stdout: expected }
+  })
+}
+
+test "one pool may have more than the 64 disks that fit in a word" with scenarios {
+  var ring = ""
+  for rack in 0..3 {
+    disks = List.filled_by(23, at => "d{rack + 3 * at}")
+    ring.add("rack r{rack} holds {disks.join(" ")}\n")
+  }
+
+  for at in 0..69 {
+    ring.add("piece p{at} size 2 needs 1 on d{at} d{(at + 1) % 69}\n")
+  }
+
+  expected = """
+    ring.map: 69 disks in 3 racks, 69 pieces of total size 138
+
+    No dead rack
+    failed  combinations  losing  chance of loss       expected amount lost
+         0             1       0  0 = 0%               0
+         1            69       0  0 = 0%               0
+         2          2346      69  1/34 = 2.941...%     1/17 = 0.05882...
+         3         52394    4554  99/1139 = 8.691...%  3/17 = 0.1764...
+
+    Any one rack dead, and failed disks in the others
+    failed  combinations  losing  chance of loss  expected amount lost
+         0             3       0  0 = 0%          0
+         1           138     138  1 = 100%        2
+         2          3105    3105  1 = 100%        182/45 = 4.044...
+         3         45540   45540  1 = 100%        92/15 = 6.133...
+
+    Warning: losing 2 disks (d0 d1) destroys 1 piece (p0)
+    Warning: losing rack r0 and 1 disk (d1) destroys 1 piece (p0)
+    Warning: losing rack r1 and 1 disk (d0) destroys 1 piece (p0)
+    Warning: losing rack r2 and 1 disk (d1) destroys 1 piece (p1)
+
+    """
+  with_tool(() => {
+    write_file("ring.map", ring)
+    expect run_command("ring.map --up-to 3") == CommandResult { stdout: expected }
+  })
+}
