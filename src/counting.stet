@@ -7,48 +7,11 @@
 // a ring of narrow stripes, quick at any limit.
 import big { Nat }
 import ./choices { binomial, choices, has_no_repeats, occurrences }
+import ./exposure { Exposure, are_on, losing, losing_in_any_order, some_exposure_lost }
 import ./holdings { Holdings, Threat, word_bits }
 import ./placement { Disk }
 
 part proofs/counting
-
-// All that counting needs to know of a piece. It's lost when more than `spare` of the entries of
-// `disks` have failed.
-pub data Exposure { disks: List<Disk>, spare: Size }
-
-pub spec fn Exposure.is_lost(self, failed: [Int]) -> Bool {
-  @disks.count(disk => failed.has(disk)) > @spare
-}
-
-spec data Failed { disks: List<Int> }
-
-pub spec fn Exposure.survives_any(self, failures: Int) -> Bool {
-  every failed: Failed {
-    if has_no_repeats(failed.disks) and failed.disks.size <= failures { not @is_lost(failed.disks) }
-  }
-}
-
-// Returns false only if no set of this many disks, or of fewer, loses the piece.
-pub fn Exposure.may_be_lost(self, failures: Size) -> Bool {
-  claim result or @survives_any(failures)
-
-  proof if not @disks.any(disk => failures * occurrences(@disks, disk) > @spare) {
-    out_of_reach(self, failures)
-  }
-
-  @disks.any(disk => failures * @disks.count(other => other == disk) > @spare)
-}
-
-// How many combinations of k of the disks lose at least one of the pieces.
-pub spec fn losing(exposures: [Exposure], disks: [Int], k: Int) -> Int {
-  choices(disks, k).count(failed => exposures.any(exposure => exposure.is_lost(failed)))
-}
-
-pub spec fn are_on(exposures: [Exposure], disks: [Int]) -> Bool {
-  every exposure in exposures {
-    every disk in exposure.disks { disks.has(disk) }
-  }
-}
 
 // Returns the number of ways to choose k of `disk_count` disks, for each k from 0 to `limit`.
 pub fn combinations(disk_count: Size, limit: Size) -> List<Nat> {

@@ -35,7 +35,8 @@ pub spec fn size_lost(pieces: [Piece], dead: [Int], failed: [Int]) -> Int {
   pieces.sum(piece => if piece.has_too_few(dead, failed) { piece.size.value() } else { 0 })
 }
 
-// Any disks at all that are down.
+// Any disks at all that are down. Claims range over this, since an `every` over a plain list covers
+// only those that code could hold, and a combination in a proof has no such limit.
 pub spec data Outage { dead: List<Int>, failed: List<Int> }
 
 // Every outage loses some of both lists of pieces or of neither, and the same amount.

@@ -5,18 +5,15 @@
 // search of all the disks would go through a pool again for each way that the others can survive.
 import big { Nat }
 import ./choices { binomial, choices, has_no_repeats, subsets }
-import ./counting { Exposure, are_on, losing }
+import ./counting
+import ./exposure { Exposure, are_on, losing, losing_in_any_order, some_exposure_lost }
 import ./placement { Disk }
 
 part proofs/pools
 
-spec fn is_safe(exposures: [Exposure], failed: [Int]) -> Bool {
-  not exposures.any(exposure => exposure.is_lost(failed))
-}
-
 // How many combinations of k of the disks lose none of the pieces.
 spec fn surviving(exposures: [Exposure], disks: [Int], k: Int) -> Int {
-  choices(disks, k).count(failed => is_safe(exposures, failed))
+  choices(disks, k).count(failed => not some_exposure_lost(exposures, failed))
 }
 
 spec fn are_safe_counts(counts: [Nat], exposures: [Exposure], disks: [Int]) -> Bool {

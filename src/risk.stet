@@ -2,7 +2,8 @@
 import big { Nat }
 import parallel
 import ./choices { binomial, choices, has_no_repeats }
-import ./counting { Exposure }
+import ./counting
+import ./exposure { Exposure, are_on, losing, some_exposure_lost, survives_each_choice }
 import ./fraction { Fraction }
 import ./placement {
   Disk, Piece, Outage, Placement, Rack, any_lost, lose_alike, name_outage, numbered, size_lost,
@@ -136,11 +137,11 @@ fn rows_with_dead(placement: Placement, dead: [Disk], limit: Size) -> List<Row> 
   for at, piece in placement.pieces {
     spec done = placement.pieces[..at]
 
-    invariant counting.are_on(exposures, disks)
+    invariant are_on(exposures, disks)
     invariant every shape, _ in size_by_shape { shape.fragments.size <= disks.size }
     invariant every outage: Outage {
       any_lost(done, dead, outage.failed)
-        == (is_already_lost or exposures.any(exposure => exposure.is_lost(outage.failed)))
+        == (is_already_lost or some_exposure_lost(exposures, outage.failed))
     }
 
     invariant every k in 0..most_failures + 1 {
@@ -151,7 +152,7 @@ fn rows_with_dead(placement: Placement, dead: [Disk], limit: Size) -> List<Row> 
 
     if exposure_of(piece, lookup) is some(exposure) {
       shape = Shape.of(exposure)
-      prove counting.are_on([exposure], disks) and shape.counts_like(exposure, disks)
+      prove are_on([exposure], disks) and shape.counts_like(exposure, disks)
       prove every k in 0..most_failures + 1 {
         times_lost(piece, dead, disks, k) == shape.losing(disks.size, k)
       } by {
@@ -178,7 +179,7 @@ fn rows_with_dead(placement: Placement, dead: [Disk], limit: Size) -> List<Row> 
 
   prove every k in 0..most_failures + 1 {
     placement.losing(dead, k)
-      == if is_already_lost { choices(disks, k).size } else { counting.losing(exposures, disks, k) }
+      == if is_already_lost { choices(disks, k).size } else { losing(exposures, disks, k) }
   } by {
     exposures_count_alike(placement, dead, is_already_lost, exposures, k)
   }
@@ -189,7 +190,7 @@ fn rows_with_dead(placement: Placement, dead: [Disk], limit: Size) -> List<Row> 
     amounts_add_up(placement.pieces, dead, disks, k)
   }
 
-  losing = if is_already_lost {
+  counts = if is_already_lost {
     copy combinations
   } else {
     count_losing(exposures, disks, most_failures)
@@ -198,7 +199,7 @@ fn rows_with_dead(placement: Placement, dead: [Disk], limit: Size) -> List<Row> 
   amounts = amounts_lost(size_by_shape, disks.size, most_failures)
   List.filled_by(most_failures + 1, k => Row {
     combinations: combinations[k],
-    losing: losing[k],
+    losing: counts[k],
     amount_lost: amounts[k].add(size_already_lost.mul(combinations[k])),
   })
 }
@@ -258,14 +259,12 @@ pub fn losing_with_dead(placement: Placement, dead: [Disk], limit: Size) -> List
 }
 
 fn count_losing(take exposures: List<Exposure>, disks: [Disk], limit: Size) -> List<Nat> {
-  proved require has_no_repeats(disks) and counting.are_on(exposures, disks)
+  proved require has_no_repeats(disks) and are_on(exposures, disks)
   claim result.size == limit + 1
-  claim every k, count in result { count.value() == counting.losing(old exposures, disks, k) }
+  claim every k, count in result { count.value() == losing(old exposures, disks, k) }
 
   kept = thinning.thin(exposures, limit)
-  prove every k in 0..limit + 1 {
-    counting.losing(kept, disks, k) == counting.losing(old exposures, disks, k)
-  } by {
+  prove every k in 0..limit + 1 { losing(kept, disks, k) == losing(old exposures, disks, k) } by {
     thinning.same_counts(kept, old exposures, disks, k)
   }
 

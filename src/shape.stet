@@ -1,7 +1,8 @@
 // Counts the combinations that lose one piece, which doesn't depend on which disks it's on.
 import big { Nat }
 import ./choices { choices, has_no_repeats, occurrences }
-import ./counting { Exposure }
+import ./counting
+import ./exposure { Exposure, are_on, losing }
 import ./placement { Disk, numbered }
 import ./tally { tally }
 
@@ -21,16 +22,13 @@ spec fn padded(fragments: [Int], disk_count: Int) -> List<Int> {
 }
 
 pub spec fn Shape.counts_like(self, exposure: Exposure, disks: [Int]) -> Bool {
-  @fragments.size <= disks.size and every k in 0..=disks.size {
-    @losing(disks.size, k) == counting.losing([exposure], disks, k)
-  }
+  @fragments.size <= disks.size
+    and every k in 0..=disks.size { @losing(disks.size, k) == losing([exposure], disks, k) }
 }
 
 pub fn Shape.of(exposure: Exposure) -> Shape {
   claim every disks: List<Disk> {
-    if has_no_repeats(disks) and counting.are_on([exposure], disks) {
-      result.counts_like(exposure, disks)
-    }
+    if has_no_repeats(disks) and are_on([exposure], disks) { result.counts_like(exposure, disks) }
   }
 
   runs = tally(exposure.disks)
@@ -38,9 +36,7 @@ pub fn Shape.of(exposure: Exposure) -> Shape {
   spec named = runs.map(run => run.item)
   prove named.map(disk => occurrences(exposure.disks, disk)) == runs.map(run => run.count)
   prove every disks: List<Disk> {
-    if has_no_repeats(disks) and counting.are_on([exposure], disks) {
-      shape.counts_like(exposure, disks)
-    }
+    if has_no_repeats(disks) and are_on([exposure], disks) { shape.counts_like(exposure, disks) }
   } by {
     same_shape_same_counts(shape, exposure, named, disks)
   }

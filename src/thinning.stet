@@ -3,7 +3,7 @@
 // The search takes time for every piece, but a few dozen disks only have so many small sets. Among
 // hundreds of thousands of pieces, a few thousand may account for every set that loses anything.
 import ./choices { choices }
-import ./counting { Exposure }
+import ./exposure { Exposure, losing, some_exposure_lost }
 import ./placement { Disk, Outage }
 
 part proofs/thinning
@@ -13,13 +13,9 @@ const min_pieces = 256
 const max_sets_of_a_piece = 5000
 const default_memory = 64_000_000  // in bytes, roughly
 
-spec fn any_lost(exposures: [Exposure], failed: [Int]) -> Bool {
-  exposures.any(exposure => exposure.is_lost(failed))
-}
-
 pub spec fn lose_alike(some_pieces: [Exposure], others: [Exposure]) -> Bool {
   every outage: Outage {
-    any_lost(some_pieces, outage.failed) == any_lost(others, outage.failed)
+    some_exposure_lost(some_pieces, outage.failed) == some_exposure_lost(others, outage.failed)
   }
 }
 
@@ -40,7 +36,7 @@ pub fn thin(
     // The tree has only the kept pieces' sets, so one that adds none to it can be left out.
     invariant lose_alike(kept, (old exposures)[..at])
     invariant every outage: Outage {
-      if known.covers(outage.failed) { any_lost(kept, outage.failed) }
+      if known.covers(outage.failed) { some_exposure_lost(kept, outage.failed) }
     }
 
     if exposure.spare < limit and has_few_sets(exposure) and memory_used < memory {

@@ -42,7 +42,7 @@ proof fn positions_stand_for_disks(
   choices.choices_have_no_repeats(order, k)
   prove every failed in choices(positions, k) {
     stored.loses(threats, failed)
-      == exposures.any(exposure => exposure.is_lost(failed.map(p => disk_at(order, p))))
+      == some_exposure_lost(exposures, failed.map(p => disk_at(order, p)))
   } by {
     loses_alike(stored, threats, exposures, order, failed)
   }
@@ -62,47 +62,11 @@ proof fn loses_alike(
   require stand_for(stored, threats, exposures, order), has_no_repeats(disks)
   require every position in failed { 0 <= position < order.size }
 
-  claim stored.loses(threats, failed) == exposures.any(exposure => exposure.is_lost(disks))
+  claim stored.loses(threats, failed) == some_exposure_lost(exposures, disks)
 
   prove every i, exposure in exposures {
     stored.damage(threats[i].share, failed) == exposure.disks.count(disk => disks.has(disk))
   } by {
     choices.count_by_members(exposure.disks, disks)
   }
-}
-
-pub proof fn losing_in_any_order(exposures: [Exposure], a: [Int], b: [Int], k: Int) {
-  require is_permutation(a, b)
-  claim losing(exposures, a, k) == losing(exposures, b, k)
-
-  choices.count_in_any_order(a, b, k, failed => exposures.any(exposure => exposure.is_lost(failed)))
-}
-
-proof fn out_of_reach(exposure: Exposure, failures: Int) {
-  require every disk in exposure.disks {
-    failures * occurrences(exposure.disks, disk) <= exposure.spare
-  }
-
-  claim exposure.survives_any(failures)
-
-  prove every failed: Failed {
-    if has_no_repeats(failed.disks) and 0 < failed.disks.size <= failures {
-      not exposure.is_lost(failed.disks)
-    }
-  } by {
-    choices.count_by_members(exposure.disks, failed.disks)
-    sum_bounds(
-      failed.disks,
-      disk => failures * occurrences(exposure.disks, disk),
-      0,
-      exposure.spare,
-    )
-  }
-}
-
-pub proof fn survives_each_choice(exposure: Exposure, disks: [Int], k: Int, failures: Int) {
-  require exposure.survives_any(failures), has_no_repeats(disks), k <= failures
-  claim every failed in choices(disks, k) { not exposure.is_lost(failed) }
-
-  choices.choices_are_real(disks, k)
 }

@@ -11,7 +11,7 @@ proof fn pools_multiply(ours: [Exposure], a: [Int], theirs: [Exposure], b: [Int]
   claim surviving(ours + theirs, a + b, k)
     == range_list(0, k + 1).sum(here => surviving(ours, a, here) * surviving(theirs, b, k - here))
 
-  choices.count_in_two_parts(a, b, k, failed => is_safe(ours + theirs, failed))
+  choices.count_in_two_parts(a, b, k, failed => not some_exposure_lost(ours + theirs, failed))
   choices.sum_by_size(a, k + 1, set => safe_endings(ours + theirs, set, b, k - set.size))
   prove every set in subsets(a) {
     if set.size > k { safe_endings(ours + theirs, set, b, k - set.size) == 0 }
@@ -31,7 +31,7 @@ proof fn pools_multiply(ours: [Exposure], a: [Int], theirs: [Exposure], b: [Int]
 
 // The safe ways for k of the disks to fail beside those of the set.
 spec fn safe_endings(exposures: [Exposure], set: [Int], disks: [Int], k: Int) -> Int {
-  choices(disks, k).count(rest => is_safe(exposures, set + rest))
+  choices(disks, k).count(rest => not some_exposure_lost(exposures, set + rest))
 }
 
 proof fn one_split(ours: [Exposure], a: [Int], theirs: [Exposure], b: [Int], here: Int, k: Int) {
@@ -42,25 +42,26 @@ proof fn one_split(ours: [Exposure], a: [Int], theirs: [Exposure], b: [Int], her
   choices.choices_are_real(a, here)
   prove every set in choices(a, here) {
     safe_endings(ours + theirs, set, b, k - set.size)
-      == surviving(theirs, b, k - here) * Int(is_safe(ours, set))
+      == surviving(theirs, b, k - here) * Int(not some_exposure_lost(ours, set))
   } by {
     choices.choices_are_real(b, k - here)
     prove every rest in choices(b, k - here) {
-      is_safe(ours + theirs, set + rest) == (is_safe(ours, set) and is_safe(theirs, rest))
+      some_exposure_lost(ours + theirs, set + rest)
+        == (some_exposure_lost(ours, set) or some_exposure_lost(theirs, rest))
     } by {
-      safe_in_each_pool(ours, a, set, theirs, b, rest)
+      lost_in_either_pool(ours, a, set, theirs, b, rest)
     }
   }
 
   sum_scaled(
     choices(a, here),
     surviving(theirs, b, k - here),
-    set => Int(is_safe(ours, set)),
+    set => Int(not some_exposure_lost(ours, set)),
     set => safe_endings(ours + theirs, set, b, k - set.size),
   )
 }
 
-proof fn safe_in_each_pool(
+proof fn lost_in_either_pool(
   ours: [Exposure],
   a: [Int],
   set: [Int],
@@ -70,7 +71,8 @@ proof fn safe_in_each_pool(
 ) {
   require are_on(ours, a), are_on(theirs, b), are_apart(a, b)
   require every disk in set { a.has(disk) }, every disk in rest { b.has(disk) }
-  claim is_safe(ours + theirs, set + rest) == (is_safe(ours, set) and is_safe(theirs, rest))
+  claim some_exposure_lost(ours + theirs, set + rest)
+    == (some_exposure_lost(ours, set) or some_exposure_lost(theirs, rest))
 }
 
 proof fn safe_or_losing(exposures: [Exposure], disks: [Int], k: Int) {
@@ -117,8 +119,10 @@ proof fn losing_by_safe(counted: [Exposure], a: [Int], exposures: [Exposure], b:
   claim losing(exposures, b, k) == binomial(b.size, k) - surviving(counted, a, k)
 
   safe_or_losing(counted, a, k)
-  counting.losing_in_any_order(counted, a, b, k)
-  prove every failed in choices(b, k) { is_safe(counted, failed) == is_safe(exposures, failed) }
+  losing_in_any_order(counted, a, b, k)
+  prove every failed in choices(b, k) {
+    some_exposure_lost(counted, failed) == some_exposure_lost(exposures, failed)
+  }
 }
 
 proof fn parts_are_apart(a: [Int], b: [Int], disks: [Int]) {

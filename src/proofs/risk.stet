@@ -55,7 +55,7 @@ proof fn exposure_counts_alike(
     piece.has_too_few(dead, outage.failed) == exposure.is_lost(outage.failed)
   }
 
-  claim times_lost(piece, dead, disks, k) == counting.losing([exposure], disks, k)
+  claim times_lost(piece, dead, disks, k) == losing([exposure], disks, k)
 
   prove every failed in choices(disks, k) {
     piece.has_too_few(dead, failed) == exposure.is_lost(failed)
@@ -75,15 +75,15 @@ proof fn exposures_count_alike(
 
   require every outage: Outage {
     any_lost(placement.pieces, dead, outage.failed)
-      == (is_already_lost or exposures.any(exposure => exposure.is_lost(outage.failed)))
+      == (is_already_lost or some_exposure_lost(exposures, outage.failed))
   }
 
   claim placement.losing(dead, k)
-    == if is_already_lost { choices(disks, k).size } else { counting.losing(exposures, disks, k) }
+    == if is_already_lost { choices(disks, k).size } else { losing(exposures, disks, k) }
 
   prove every failed in choices(disks, k) {
     any_lost(placement.pieces, dead, failed)
-      == (is_already_lost or exposures.any(exposure => exposure.is_lost(failed)))
+      == (is_already_lost or some_exposure_lost(exposures, failed))
   } by {
     name_outage(Outage { dead, failed })
   }
@@ -111,7 +111,7 @@ spec fn lose_together(
   k: Int,
 ) -> Bool {
   every failed in choices(disks, k) {
-    any_lost(pieces, dead, failed) == exposures.any(exposure => exposure.is_lost(failed))
+    any_lost(pieces, dead, failed) == some_exposure_lost(exposures, failed)
   }
 }
 
@@ -134,7 +134,7 @@ proof fn one_more_exposure(
 
   claim lose_together(done + [piece], dead, after, disks, k)
 
-  if exposure.survives_any(limit) { counting.survives_each_choice(exposure, disks, k, limit) }
+  if exposure.survives_any(limit) { survives_each_choice(exposure, disks, k, limit) }
   prove every failed in choices(disks, k) {
     piece.has_too_few(dead, failed) == exposure.is_lost(failed)
   } by {

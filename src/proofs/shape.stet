@@ -23,7 +23,7 @@ proof fn same_shape_same_counts(shape: Shape, exposure: Exposure, named: [Int], 
     range_list(named.size, disks.size).map(_ => 0),
   )
   prove every k in 0..=disks.size {
-    shape.losing(disks.size, k) == counting.losing([exposure], disks, k)
+    shape.losing(disks.size, k) == losing([exposure], disks, k)
   } by {
     losing_by_fragments(exposure, disks, k)
     choices.sums_in_any_order(held, padded(shape.fragments, disks.size), k, shape.spare)
@@ -32,7 +32,7 @@ proof fn same_shape_same_counts(shape: Shape, exposure: Exposure, named: [Int], 
 
 proof fn losing_by_fragments(exposure: Exposure, disks: [Int], k: Int) {
   require has_no_repeats(disks)
-  claim counting.losing([exposure], disks, k)
+  claim losing([exposure], disks, k)
     == choices(disks.map(disk => occurrences(exposure.disks, disk)), k)
       .count(failed => failed.sum() > exposure.spare)
 
