@@ -51,12 +51,10 @@ fn Fraction.in_lowest_terms(self) -> Fraction {
   Fraction { numerator: top.quotient, denominator: bottom.quotient }
 }
 
-spec data Places { digits: List<u8> }
-
 // The text is the whole part of top / bottom, and then its true digits to some number of places.
 // It ends in "..." just if they aren't all of it, and then it doesn't read as 0.
 pub spec fn is_decimal_of(text: [u8], top: Int, bottom: Int) -> Bool {
-  bottom > 0 and any places: Places { has_places(text, top, bottom, places.digits) }
+  bottom > 0 and any digits: List<u8> { has_places(text, top, bottom, digits) }
 }
 
 spec fn has_places(text: [u8], top: Int, bottom: Int, digits: [u8]) -> Bool {
@@ -79,35 +77,35 @@ pub fn Fraction.decimal(self) -> Text {
   spec (top, bottom) = (@numerator.value(), @denominator.value())
   whole = divide(@numerator, @denominator)
   var text = whole.quotient.decimal(), rest = whole.remainder
-  spec var places = Places { digits: [] }
+  spec var digits = List<u8>()
   if rest.is_zero() {
-    prove has_places(text, top, bottom, places.digits)
+    prove has_places(text, top, bottom, digits)
     return text
   }
 
   var significant = if whole.quotient.is_zero() { 0 } else { text.size }
   text.add(".")
   loop {
-    invariant text == decimal(top / bottom) + ['.'] + places.digits
-      and places.digits.all(digit => '0' <= digit <= '9')
+    invariant text == decimal(top / bottom) + ['.'] + digits
+      and digits.all(digit => '0' <= digit <= '9')
     invariant 0 < rest.value() < bottom
     invariant rest.value()
-      == top % bottom * 10.power(places.digits.size) - value_of_digits(places.digits, 10) * bottom
-    invariant significant <= 0 or top / bottom > 0 or value_of_digits(places.digits, 10) > 0
+      == top % bottom * 10.power(digits.size) - value_of_digits(digits, 10) * bottom
+    invariant significant <= 0 or top / bottom > 0 or value_of_digits(digits, 10) > 0
 
     digit = divide(rest.mul(Nat.from_u64(10)), @denominator)
     prove 0 <= digit.quotient.value() <= 9
-    spec places = Places { digits: places.digits + [u8('0' + digit.quotient.value())] }
+    spec digits = digits + [u8('0' + digit.quotient.value())]
     text.add(digit.quotient.decimal())
     rest = digit.remainder
     if significant > 0 or not digit.quotient.is_zero() { significant += 1 }
     if rest.is_zero() {
-      prove has_places(text, top, bottom, places.digits)
+      prove has_places(text, top, bottom, digits)
       return text
     }
 
     if significant >= significant_digits {
-      prove has_places(text + "...", top, bottom, places.digits)
+      prove has_places(text + "...", top, bottom, digits)
       return "{text}..."
     }
   }

@@ -161,7 +161,6 @@ fn range_line(range: Range, notation: Notation) -> Text {
 
   at_least = chance_text(range.at_least, notation, :up)
   at_most = chance_text(range.at_most, notation, :down)
-  spec ends = Ends { low: at_least, high: at_most }
   "Chance of loss: at least {at_least}, at most {at_most}\n"
 }
 

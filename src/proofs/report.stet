@@ -28,14 +28,14 @@ spec fn is_percent_of(text: [u8], top: Int, bottom: Int) -> Bool {
     and is_decimal_of(text[..text.size - 1], 100 * top, bottom)
 }
 
-spec data Ends { low: List<u8>, high: List<u8> }
-
 // The line gives a range that top / bottom is in.
 spec fn is_range_around(line: [u8], top: Int, bottom: Int) -> Bool {
-  any ends: Ends {
-    line == "Chance of loss: at least " + ends.low + ", at most " + ends.high + "\n"
-      and says_no_more(ends.low, top, bottom)
-      and says_no_less(ends.high, top, bottom)
+  any low: List<u8> {
+    any high: List<u8> {
+      line == "Chance of loss: at least " + low + ", at most " + high + "\n"
+        and says_no_more(low, top, bottom)
+        and says_no_less(high, top, bottom)
+    }
   }
 }
 
