@@ -20,8 +20,8 @@ pub type Verdict = tie | win(side: Side, at: Size)
 pub fn mismatched_disk(first: Placement, second: Placement) -> Text? {
   claim (result is none) == have_same_disks(first, second)
 
-  first_racks = rack_by_disk(first)
-  second_racks = rack_by_disk(second)
+  first_racks = rack_name_by_disk(first)
+  second_racks = rack_name_by_disk(second)
   (first.disk_names + second.disk_names).first_where(
     disk => first_racks.get(disk) != second_racks.get(disk)
   )
@@ -45,7 +45,7 @@ spec fn homes_in(rack: Rack, disk_names: [Text]) -> List<(Text, Text)> {
   rack.disks.map(disk => (disk_names.get(disk) else "", rack.name))
 }
 
-fn rack_by_disk(placement: Placement) -> Map<Text, Text> {
+fn rack_name_by_disk(placement: Placement) -> Map<Text, Text> {
   claim result.entry_list().map(entry => (entry.key, entry.value)) == homes(placement)
   claim result.keys() == placement.disk_names
 

@@ -23,11 +23,11 @@ pub fn combinations(disk_count: Size, limit: Size) -> List<Nat> {
 
 // Returns how many combinations of k disks lose something, for each k from 0 to `limit`.
 // `disks` are all those that can fail, including those that no exposure names.
-pub fn count_losing(
+pub fn count_by_search(
   exposures: [Exposure],
   disks: [Disk],
   limit: Size,
-  memory: Size = default_memory,
+  room: Size = default_room_in_threats,
 ) -> List<Nat> {
   proved require has_no_repeats(disks) and are_on(exposures, disks)
   claim result.size == limit + 1
@@ -57,7 +57,7 @@ pub fn count_losing(
   }
 
   proof holdings.nothing_to_count(stored, 0, threats, 0)
-  var search = Search { holdings: stored, choose: pascal_triangle(disks.size, limit), memory }
+  var search = Search { holdings: stored, choose: pascal_triangle(disks.size, limit), room }
   var counts: List<Nat> = [Nat.zero()]
   for failures in 1..limit + 1 {
     invariant counts.size == failures
@@ -152,14 +152,14 @@ const min_failures_remembered = 4
 const max_threats_remembered = 256
 
 // Bounds the memory for remembered counts to some tens of megabytes. It doesn't limit the input.
-const default_memory = 2_000_000
+const default_room_in_threats = 2_000_000
 
 type Search {
   holdings: Holdings,
   choose: List<List<Nat>>,
   known: Map<State, Nat> = Map(),
-  memory: Size,  // how much `known` may hold, in units the size of a threat
-  memory_used: Int = 0,
+  room: Size,  // how much `known` may hold, in units the size of a threat
+  room_used: Int = 0,
 }
   claim is_pascals(@choose)
   // A remembered count is never wrong.
@@ -194,12 +194,12 @@ fn Search.remember(edit self, take state: State, total: Nat) {
   proved require total.value() == @holdings.losing(state.first, state.threats, state.failures)
 
   cost = state.threats.size + 10  // The entry itself is about as large as ten threats.
-  if @memory_used + cost > @memory {
+  if @room_used + cost > @room {
     @known.clear()
-    @memory_used = 0
+    @room_used = 0
   }
 
-  @memory_used += cost
+  @room_used += cost
   @known.put(state, total)
 }
 

@@ -26,9 +26,9 @@ test "the counts are those of trying every set of disks" (seed: u64) {
 
   expected = plain_counts(exposures, disk_count)
   limit = rng.below(disk_count + 1)
-  expect count_losing(exposures, numbered(disk_count), disk_count) == expected
-  expect count_losing(exposures, numbered(disk_count), limit) == expected[..limit + 1]
-  expect count_losing(exposures, numbered(disk_count), disk_count, memory: 30) == expected
+  expect count_by_search(exposures, numbered(disk_count), disk_count) == expected
+  expect count_by_search(exposures, numbered(disk_count), limit) == expected[..limit + 1]
+  expect count_by_search(exposures, numbered(disk_count), disk_count, room: 30) == expected
 }
 
 test "the counts are right with more pieces than the search remembers" (seed: u64) {
@@ -39,18 +39,19 @@ test "the counts are right with more pieces than the search remembers" (seed: u6
     Exposure { disks: deck[..6], spare: 5 }
   })
 
-  expect count_losing(exposures, numbered(12), 7) == plain_counts(exposures, 12)[..8]
+  expect count_by_search(exposures, numbered(12), 7) == plain_counts(exposures, 12)[..8]
 }
 
 test "a combination that destroys several pieces counts once" {
   pair = Exposure { disks: [0, 1], spare: 1 }
-  expect texts(count_losing([pair, pair], numbered(4), 4)) == "0 0 1 2 1"
-  expect texts(count_losing([pair, Exposure { disks: [1, 2], spare: 1 }], numbered(4), 4))
+  expect texts(count_by_search([pair, pair], numbered(4), 4)) == "0 0 1 2 1"
+  expect texts(count_by_search([pair, Exposure { disks: [1, 2], spare: 1 }], numbered(4), 4))
     == "0 0 2 3 1"
 }
 
 test "two fragments on one disk are lost together" {
-  expect texts(count_losing([Exposure { disks: [0, 1, 0], spare: 1 }], numbered(3), 3)) == "0 1 2 1"
+  expect texts(count_by_search([Exposure { disks: [0, 1, 0], spare: 1 }], numbered(3), 3))
+    == "0 1 2 1"
 }
 
 test "combinations are exact beyond 64 bits" {
@@ -60,7 +61,7 @@ test "combinations are exact beyond 64 bits" {
 
 test "a wide stripe is counted without listing its combinations" {
   stripe = Exposure { disks: List.filled_by(30, disk => disk), spare: 15 }
-  counts = count_losing([stripe], numbered(30), 17)
+  counts = count_by_search([stripe], numbered(30), 17)
   expect texts(counts[15..]) == "0 145422675 119759850"
 }
 
@@ -69,7 +70,7 @@ test "mirrored pairs are counted without listing their combinations" {
 
   // 24 failures are safe only if they take one disk from each pair, which 2^24 of them do.
   safe = Nat.from_u64(1 << 24)
-  expect count_losing(pairs, numbered(48), 24)[24].add(safe) == combinations(48, 24)[24]
+  expect count_by_search(pairs, numbered(48), 24)[24].add(safe) == combinations(48, 24)[24]
 }
 
 test "counts are right on either side of 64 disks" {
@@ -77,7 +78,7 @@ test "counts are right on either side of 64 disks" {
   chain = List.filled_by(disk_count - 1, i => Exposure { disks: [i, i + 1], spare: 1 })
 
   // There are (n - k + 1 choose k) ways to pick k of n in a row with no two side by side.
-  for k, losing in count_losing(chain, numbered(disk_count), 3) {
+  for k, losing in count_by_search(chain, numbered(disk_count), 3) {
     expect losing.add(combinations(disk_count - k + 1, k)[k]) == combinations(disk_count, k)[k]
   }
 }

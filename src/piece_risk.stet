@@ -17,7 +17,7 @@ type Spread { racks: List<List<Size>>, spare: Size }
 
 pub fn assess(placement: Placement, chances: Chances) -> PieceRisks {
   denominator = chances.certainty(placement.disk_names.size, placement.racks.size)
-  rack_of = rack_by_disk(placement)
+  rack_of = rack_position_by_disk(placement)
   var known = Map<Spread, Nat>(), amount = Nat.zero()
   var highest = Nat.zero(), most_at_risk = List<Piece>()
   for piece in placement.pieces {
@@ -36,7 +36,7 @@ pub fn assess(placement: Placement, chances: Chances) -> PieceRisks {
 }
 
 // Disks are numbered rack by rack.
-fn rack_by_disk(placement: Placement) -> List<Size> {
+fn rack_position_by_disk(placement: Placement) -> List<Size> {
   var racks = List<Size>()
   for index, rack in placement.racks { racks.grow_by(rack.disks.size, index) }
   racks

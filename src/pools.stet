@@ -25,12 +25,12 @@ const max_failures_unsplit = 2
 
 // Returns how many combinations of k disks lose something, for each k from 0 to `limit`.
 // `disks` are all those that can fail, including those that no exposure names.
-pub fn count_losing(take exposures: List<Exposure>, disks: [Disk], limit: Size) -> List<Nat> {
+pub fn count_by_pools(take exposures: List<Exposure>, disks: [Disk], limit: Size) -> List<Nat> {
   proved require has_no_repeats(disks) and are_on(exposures, disks)
   claim result.size == limit + 1
   claim every k, count in result { count.value() == losing(old exposures, disks, k) }
 
-  if limit <= max_failures_unsplit { return counting.count_losing(exposures, disks, limit) }
+  if limit <= max_failures_unsplit { return counting.count_by_search(exposures, disks, limit) }
 
   spec var done = List<Exposure>()
   spec var done_disks = List<Disk>()
@@ -105,7 +105,7 @@ fn count_safe(exposures: [Exposure], disks: [Disk], limit: Size) -> List<Nat> {
     safe_or_losing(exposures, disks, k)
   }
 
-  the_rest(counting.count_losing(exposures, disks, min(limit, disks.size)), disks.size)
+  the_rest(counting.count_by_search(exposures, disks, min(limit, disks.size)), disks.size)
 }
 
 // Given the counts of some combinations of each size, returns the counts of all the others.

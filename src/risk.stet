@@ -268,7 +268,7 @@ fn count_losing(take exposures: List<Exposure>, disks: [Disk], limit: Size) -> L
     thinning.same_counts(kept, old exposures, disks, k)
   }
 
-  pools.count_losing(kept, disks, limit)
+  pools.count_by_pools(kept, disks, limit)
 }
 
 fn add_size(edit size_by_shape: Map<Shape, Nat>, shape: Shape, size: Nat) {
@@ -302,7 +302,7 @@ fn amounts_lost(size_by_shape: Map<Shape, Nat>, disk_count: Size, limit: Size) -
       amount.value() == amount_by_shapes(entries[..at], disk_count, k)
     }
 
-    counts = entry.key.count_losing(disk_count, limit)
+    counts = entry.key.count_for_one_piece(disk_count, limit)
     amounts = List.filled_by(limit + 1, k => amounts[k].add(entry.value.mul(counts[k])))
   }
 

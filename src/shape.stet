@@ -45,7 +45,7 @@ pub fn Shape.of(exposure: Exposure) -> Shape {
 }
 
 // Returns how many combinations of k disks lose such a piece, for each k from 0 to `limit`.
-pub fn Shape.count_losing(self, disk_count: Size, limit: Size) -> List<Nat> {
+pub fn Shape.count_for_one_piece(self, disk_count: Size, limit: Size) -> List<Nat> {
   proved require @fragments.size <= disk_count and limit <= disk_count
   claim result.size == limit + 1
   claim every k, count in result { count.value() == @losing(disk_count, k) }
@@ -64,5 +64,5 @@ pub fn Shape.count_losing(self, disk_count: Size, limit: Size) -> List<Nat> {
     same_shape_same_counts(self, example, named, range_list(0, disk_count))
   }
 
-  counting.count_losing([example], numbered(disk_count), limit)
+  counting.count_by_search([example], numbered(disk_count), limit)
 }

@@ -11,9 +11,9 @@ part proofs/thinning
 // These only decide where thinning is worth trying. They don't limit the input.
 const min_pieces = 256
 const max_sets_of_a_piece = 5000
-const default_memory = 64_000_000  // in bytes, roughly
+const default_max_bytes = 64_000_000  // for the tree of sets, roughly
 
-pub spec fn lose_alike(some_pieces: [Exposure], others: [Exposure]) -> Bool {
+pub spec fn have_same_losing_sets(some_pieces: [Exposure], others: [Exposure]) -> Bool {
   every outage: Outage {
     some_exposure_lost(some_pieces, outage.failed) == some_exposure_lost(others, outage.failed)
   }
@@ -24,25 +24,25 @@ pub spec fn lose_alike(some_pieces: [Exposure], others: [Exposure]) -> Bool {
 pub fn thin(
   take exposures: List<Exposure>,
   limit: Size,
-  memory: Size = default_memory,
+  max_bytes: Size = default_max_bytes,
 ) -> List<Exposure> {
-  claim lose_alike(result, old exposures)
+  claim have_same_losing_sets(result, old exposures)
   claim every exposure in result { (old exposures).has(exposure) }
 
   if exposures.size < min_pieces { return exposures }
 
-  var known = LosingSets {}, memory_used = 0, kept = List<Exposure>()
+  var known = LosingSets {}, bytes_used = 0, kept = List<Exposure>()
   for at, exposure in take exposures {
     // The tree has only the kept pieces' sets, so one that adds none to it can be left out.
-    invariant lose_alike(kept, (old exposures)[..at])
+    invariant have_same_losing_sets(kept, (old exposures)[..at])
     invariant every outage: Outage {
       if known.covers(outage.failed) { some_exposure_lost(kept, outage.failed) }
     }
 
-    if exposure.spare < limit and has_few_sets(exposure) and memory_used < memory {
+    if exposure.spare < limit and has_few_sets(exposure) and bytes_used < max_bytes {
       growth = known.add(exposure.disks.sorted(), exposure.spare)
       if growth == 0 { continue }
-      memory_used += growth
+      bytes_used += growth
     }
 
     kept.push(exposure)

@@ -16,7 +16,7 @@ test "the same sets of disks lose something, whatever the limit and the memory" 
     Exposure { disks, spare: disks.size - 1 - rng.below(min(disks.size, 2)) }
   })
 
-  kept = thin(exposures, rng.below(7), memory: [0, 2000, default_memory][rng.below(3)])
+  kept = thin(exposures, rng.below(7), max_bytes: [0, 2000, default_max_bytes][rng.below(3)])
   for failed in 0..1 << deck.size { expect loses(kept, failed) == loses(exposures, failed) }
 }
 

@@ -2,7 +2,7 @@
 part of thinning
 
 pub proof fn same_counts(kept: [Exposure], exposures: [Exposure], disks: [Int], k: Int) {
-  require lose_alike(kept, exposures)
+  require have_same_losing_sets(kept, exposures)
   claim losing(kept, disks, k) == losing(exposures, disks, k)
 
   prove every failed in choices(disks, k) {
