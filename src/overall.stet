@@ -7,9 +7,9 @@ import parallel
 import ./chance { Chances }
 import ./choices { choices }
 import ./comparison { Side }
-import ./counting
 import ./fraction { Fraction }
 import ./outcomes { certainty, chance_of_loss, counted_loss, counted_loss_with }
+import ./pascal
 import ./piece_risk { PieceRisks }
 import ./placement { Disk, Placement, lose_alike, numbered }
 import ./risk { Assessment }
@@ -277,7 +277,7 @@ fn Site.with_dead(self, dead_racks: [Size]) -> Weights {
   others = numbered(@placement.disk_names.size).count(disk => not dead.has(disk))
   prove others == @placement.disks_outside(dead).size
   most_failures = min(@limit - dead_racks.size, others)
-  combinations = counting.combinations(others, most_failures)
+  combinations = pascal.combinations(others, most_failures)
   losing = @losing(dead_racks, dead, most_failures)
   by_failures = List.filled_by(most_failures + 1, failed => {
     counts = Weights { counted: combinations[failed], losing: losing[failed] }

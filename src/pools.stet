@@ -5,9 +5,10 @@
 // search of all the disks would go through a pool again for each way that the others can survive.
 import big { Nat }
 import ./choices { binomial, choices, has_no_repeats, subsets }
-import ./counting
 import ./exposure { Exposure, are_on, losing, losing_in_any_order, some_exposure_lost }
+import ./pascal
 import ./placement { Disk }
+import ./search
 
 part proofs/pools
 
@@ -30,11 +31,11 @@ pub fn count_by_pools(take exposures: List<Exposure>, disks: [Disk], limit: Size
   claim result.size == limit + 1
   claim every k, count in result { count.value() == losing(old exposures, disks, k) }
 
-  if limit <= max_failures_unsplit { return counting.count_by_search(exposures, disks, limit) }
+  if limit <= max_failures_unsplit { return search.count_by_search(exposures, disks, limit) }
 
   spec var done = List<Exposure>()
   spec var done_disks = List<Disk>()
-  var safe = counting.combinations(0, limit), other_disks = copy disks
+  var safe = pascal.combinations(0, limit), other_disks = copy disks
   while not exposures.is_empty() {
     invariant safe.size == limit + 1 and are_safe_counts(safe, done, done_disks)
     invariant are_on(done, done_disks) and are_on(exposures, other_disks)
@@ -105,7 +106,7 @@ fn count_safe(exposures: [Exposure], disks: [Disk], limit: Size) -> List<Nat> {
     safe_or_losing(exposures, disks, k)
   }
 
-  the_rest(counting.count_by_search(exposures, disks, min(limit, disks.size)), disks.size)
+  the_rest(search.count_by_search(exposures, disks, min(limit, disks.size)), disks.size)
 }
 
 // Given the counts of some combinations of each size, returns the counts of all the others.
@@ -113,7 +114,7 @@ fn the_rest(counts: [Nat], disk_count: Size) -> List<Nat> {
   claim result.size == counts.size
   claim every k, count in result { count.value() == binomial(disk_count, k) - counts[k].value() }
 
-  all = counting.combinations(disk_count, counts.size - 1)
+  all = pascal.combinations(disk_count, counts.size - 1)
   List.filled_by(
     counts.size,
     k => all[k].checked_sub(counts[k]) else panic("none is counted twice"),

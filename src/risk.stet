@@ -2,9 +2,9 @@
 import big { Nat }
 import parallel
 import ./choices { binomial, choices, has_no_repeats }
-import ./counting
 import ./exposure { Exposure, are_on, losing, some_exposure_lost, survives_each_choice }
 import ./fraction { Fraction }
+import ./pascal
 import ./placement {
   Disk, Piece, Outage, Placement, Rack, any_lost, lose_alike, name_outage, numbered, size_lost,
 }
@@ -130,7 +130,7 @@ fn rows_with_dead(placement: Placement, dead: [Disk], limit: Size) -> List<Row> 
   prove disks == placement.disks_outside(dead)
   proof disks_outside_differ(placement, dead)
   most_failures = min(limit, disks.size)
-  combinations = counting.combinations(disks.size, most_failures)
+  combinations = pascal.combinations(disks.size, most_failures)
   lookup = DeadDisks(dead, placement.disk_names.size)
   var exposures = List<Exposure>(), size_by_shape = Map<Shape, Nat>()
   var is_already_lost = false, size_already_lost = Nat.zero()
@@ -222,7 +222,7 @@ pub fn losing_with_dead(placement: Placement, dead: [Disk], limit: Size) -> List
       all_combinations_lose(placement, dead, k)
     }
 
-    return counting.combinations(disks.size, most_failures)
+    return pascal.combinations(disks.size, most_failures)
   }
 
   proof choices.choices_at_the_ends(disks, 0)

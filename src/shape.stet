@@ -1,9 +1,9 @@
 // Counts the combinations that lose one piece, which doesn't depend on which disks it's on.
 import big { Nat }
 import ./choices { choices, has_no_repeats, occurrences }
-import ./counting
 import ./exposure { Exposure, are_on, losing }
 import ./placement { Disk, numbered }
+import ./search
 import ./tally { tally }
 
 part proofs/shape
@@ -64,5 +64,5 @@ pub fn Shape.count_for_one_piece(self, disk_count: Size, limit: Size) -> List<Na
     same_shape_same_counts(self, example, named, range_list(0, disk_count))
   }
 
-  counting.count_by_search([example], numbered(disk_count), limit)
+  search.count_by_search([example], numbered(disk_count), limit)
 }

@@ -1,25 +1,18 @@
-// Counts the combinations of failed disks that lose at least one piece.
+// Searches for the combinations of failed disks that lose at least one piece.
 //
 // The search fails disks in order, so it meets each combination once. It stops as soon as a piece
 // is lost, since every way to finish the combination then loses, and as soon as no piece can be
 // lost with the failures that are left. Pieces that are in the same state after different
-// failures have the same future, so those counts are remembered. That's what makes RAID groups, or
-// a ring of narrow stripes, quick at any limit.
+// failures have the same future, so those counts are remembered. That's what makes one long pool,
+// such as a ring of narrow stripes, quick at any limit.
 import big { Nat }
-import ./choices { binomial, choices, has_no_repeats, occurrences }
+import ./choices { choices, has_no_repeats, occurrences }
 import ./exposure { Exposure, are_on, losing, losing_in_any_order, some_exposure_lost }
 import ./holdings { Holdings, Threat, word_bits }
+import ./pascal { is_pascals }
 import ./placement { Disk }
 
-part proofs/counting
-
-// Returns the number of ways to choose k of `disk_count` disks, for each k from 0 to `limit`.
-pub fn combinations(disk_count: Size, limit: Size) -> List<Nat> {
-  claim result.size == limit + 1
-  claim every k in 0..=limit { result[k].value() == binomial(disk_count, k) }
-
-  pascal_triangle(disk_count, limit)[disk_count]
-}
+part proofs/search
 
 // Returns how many combinations of k disks lose something, for each k from 0 to `limit`.
 // `disks` are all those that can fail, including those that no exposure names.
@@ -57,7 +50,7 @@ pub fn count_by_search(
   }
 
   proof holdings.nothing_to_count(stored, 0, threats, 0)
-  var search = Search { holdings: stored, choose: pascal_triangle(disks.size, limit), room }
+  var search = Search { holdings: stored, choose: pascal.triangle(disks.size, limit), room }
   var counts: List<Nat> = [Nat.zero()]
   for failures in 1..limit + 1 {
     invariant counts.size == failures
@@ -69,32 +62,6 @@ pub fn count_by_search(
   }
 
   counts
-}
-
-spec fn is_pascals(rows: [List<Nat>]) -> Bool {
-  every n, row in rows {
-    every k, ways in row { ways.value() == binomial(n, k) }
-  }
-}
-
-// Row n has the number of ways to choose k of n, for each k from 0 to `limit`.
-fn pascal_triangle(last_row: Size, limit: Size) -> List<List<Nat>> {
-  claim result.size == last_row + 1 and is_pascals(result)
-  claim every row in result { row.size == limit + 1 }
-
-  one = Nat.from_u64(1)
-  var rows: List<List<Nat>> = [
-    List.filled_by(limit + 1, k => if k == 0 { one } else { Nat.zero() }),
-  ]
-  for n in 0..last_row {
-    invariant rows.size == n + 1 and is_pascals(rows)
-    invariant every row in rows { row.size == limit + 1 }
-
-    row = List.filled_by(limit + 1, k => if k == 0 { one } else { rows[n][k - 1].add(rows[n][k]) })
-    rows.push(row)
-  }
-
-  rows
 }
 
 // Gives each disk its position in the search, with those that no exposure names last. Any order

@@ -1,5 +1,5 @@
 // Lemmas that tie the search's counts to the disks and pieces that it was given.
-part of counting
+part of search
 
 // Each threat is its exposure before any disk has failed, if position p is the disk `order[p]`.
 spec fn stand_for(

@@ -1,4 +1,5 @@
 import random
+import ./pascal { combinations }
 import ./placement { numbered }
 
 // The plain version tries every set of disks.
@@ -52,11 +53,6 @@ test "a combination that destroys several pieces counts once" {
 test "two fragments on one disk are lost together" {
   expect texts(count_by_search([Exposure { disks: [0, 1, 0], spare: 1 }], numbered(3), 3))
     == "0 1 2 1"
-}
-
-test "combinations are exact beyond 64 bits" {
-  expect texts(combinations(5, 6)) == "1 5 10 10 5 1 0"
-  expect "{combinations(100, 50)[50]}" == "100891344545564193334812497256"
 }
 
 test "a wide stripe is counted without listing its combinations" {
