@@ -2,6 +2,7 @@
 import big { Nat }
 import ./choices
 import ./placement { Placement, Rack, any_lost }
+import ./remains
 import ./risk { Assessment }
 
 part proofs/comparison

@@ -7,11 +7,12 @@ import parallel
 import ./chance { Chances }
 import ./choices { choices }
 import ./comparison { Side }
+import ./counting
 import ./fraction { Fraction }
 import ./outcomes { certainty, chance_of_loss, counted_loss, counted_loss_with }
-import ./pascal
 import ./piece_risk { PieceRisks }
-import ./placement { Disk, Placement, lose_alike, numbered }
+import ./placement { Disk, Placement, lose_alike }
+import ./remains { Remains }
 import ./risk { Assessment }
 
 part proofs/overall
@@ -274,13 +275,12 @@ fn Site.with_dead(self, dead_racks: [Size]) -> Weights {
   claim every must_lose: Bool { result.of(must_lose) == @given_dead(must_lose, dead_racks) }
 
   dead = @disks_of(dead_racks)
-  others = numbered(@placement.disk_names.size).count(disk => not dead.has(disk))
+  remains = Remains(@merged, dead, @limit - dead_racks.size)
+  others = remains.disks.size
   prove others == @placement.disks_outside(dead).size
-  most_failures = min(@limit - dead_racks.size, others)
-  combinations = pascal.combinations(others, most_failures)
-  losing = @losing(dead_racks, dead, most_failures)
-  by_failures = List.filled_by(most_failures + 1, failed => {
-    counts = Weights { counted: combinations[failed], losing: losing[failed] }
+  losing = @losing(dead_racks, remains)
+  by_failures = List.filled_by(remains.most_failures + 1, failed => {
+    counts = Weights { counted: remains.combinations[failed], losing: losing[failed] }
     counts.times(@chances.disk.of_just(failed, others))
   })
 
@@ -316,16 +316,17 @@ fn Site.disks_of(self, racks: [Size]) -> List<Disk> {
   racks.flat_map(rack => @placement.racks[rack].disks)
 }
 
-// Returns the losing combinations beside these racks, whose disks are `dead`, up to at least
-// `limit`.
-fn Site.losing(self, dead_racks: [Size], dead: [Disk], limit: Size) -> List<Nat> {
-  proved require dead == outcomes.disks_of(@placement, dead_racks)
-  claim every k, count in result { count.value() == @placement.losing(dead, k) }
+// Returns the losing combinations of what remains beside these racks. It may go on to more
+// failures.
+fn Site.losing(self, dead_racks: [Size], remains: Remains) -> List<Nat> {
+  proved require remains.placement == @merged
+  proved require remains.dead == outcomes.disks_of(@placement, dead_racks)
+  claim every k, count in result { count.value() == @placement.losing(remains.dead, k) }
 
   // The tables have the slowest counts already.
   match dead_racks {
     [] => @assessment.no_rack.rows.map(row => row.losing)
     [rack] => @assessment.each_rack[rack].rows.map(row => row.losing)
-    else => risk.losing_with_dead(@merged, dead, limit)
+    else => counting.count_losing(remains)
   }
 }

@@ -1,16 +1,12 @@
 // Works out what a placement risks, for each number of failed disks.
 import big { Nat }
 import parallel
-import ./choices { binomial, choices, has_no_repeats }
-import ./exposure { Exposure, are_on, losing, some_exposure_lost, survives_each_choice }
+import ./amounts { amounts_lost }
+import ./choices
+import ./counting { count_losing }
 import ./fraction { Fraction }
-import ./pascal
-import ./placement {
-  Disk, Piece, Outage, Placement, Rack, any_lost, lose_alike, name_outage, numbered, size_lost,
-}
-import ./pools
-import ./shape { Shape }
-import ./thinning
+import ./placement { Disk, Placement, Rack, lose_alike }
+import ./remains { Remains }
 import ./witness { Loss, is_safe_below }
 
 part proofs/risk
@@ -126,226 +122,13 @@ fn scenario(placement: Placement, merged: Placement, dead: [Disk], limit: Size) 
 fn rows_with_dead(placement: Placement, dead: [Disk], limit: Size) -> List<Row> {
   claim are_rows_of(result, placement, dead, limit)
 
-  disks = numbered(placement.disk_names.size).filter(disk => not dead.has(disk))
-  prove disks == placement.disks_outside(dead)
-  proof disks_outside_differ(placement, dead)
-  most_failures = min(limit, disks.size)
-  combinations = pascal.combinations(disks.size, most_failures)
-  lookup = DeadDisks(dead, placement.disk_names.size)
-  var exposures = List<Exposure>(), size_by_shape = Map<Shape, Nat>()
-  var is_already_lost = false, size_already_lost = Nat.zero()
-  for at, piece in placement.pieces {
-    spec done = placement.pieces[..at]
-
-    invariant are_on(exposures, disks)
-    invariant every shape, _ in size_by_shape { shape.fragments.size <= disks.size }
-    invariant every outage: Outage {
-      any_lost(done, dead, outage.failed)
-        == (is_already_lost or some_exposure_lost(exposures, outage.failed))
-    }
-
-    invariant every k in 0..most_failures + 1 {
-      amount_by_pieces(done, dead, disks, k)
-        == size_already_lost.value() * choices(disks, k).size
-          + amount_by_shapes(size_by_shape.entry_list(), disks.size, k)
-    }
-
-    if exposure_of(piece, lookup) is some(exposure) {
-      shape = Shape.of(exposure)
-      prove are_on([exposure], disks) and shape.counts_like(exposure, disks)
-      prove every k in 0..most_failures + 1 {
-        times_lost(piece, dead, disks, k) == shape.losing(disks.size, k)
-      } by {
-        exposure_counts_alike(piece, dead, exposure, disks, k)
-      }
-
-      add_size(edit size_by_shape, shape, piece.size)
-      exposures.push(exposure)
-    } else {
-      prove every k in 0..most_failures + 1 {
-        times_lost(piece, dead, disks, k) == choices(disks, k).size
-      } by {
-        always_lost(piece, dead, disks, k)
-      }
-
-      is_already_lost = true
-      size_already_lost = size_already_lost.add(piece.size)
-    }
-  }
-
-  prove every k in 0..most_failures + 1 { combinations[k].value() == choices(disks, k).size } by {
-    choices.number_of_choices(disks, k)
-  }
-
-  prove every k in 0..most_failures + 1 {
-    placement.losing(dead, k)
-      == if is_already_lost { choices(disks, k).size } else { losing(exposures, disks, k) }
-  } by {
-    exposures_count_alike(placement, dead, is_already_lost, exposures, k)
-  }
-
-  prove every k in 0..most_failures + 1 {
-    placement.amount_lost(dead, k) == amount_by_pieces(placement.pieces, dead, disks, k)
-  } by {
-    amounts_add_up(placement.pieces, dead, disks, k)
-  }
-
-  counts = if is_already_lost {
-    copy combinations
-  } else {
-    count_losing(exposures, disks, most_failures)
-  }
-
-  amounts = amounts_lost(size_by_shape, disks.size, most_failures)
-  List.filled_by(most_failures + 1, k => Row {
-    combinations: combinations[k],
-    losing: counts[k],
-    amount_lost: amounts[k].add(size_already_lost.mul(combinations[k])),
+  remains = Remains(placement, dead, limit)
+  (losing, amounts) = (count_losing(remains), amounts_lost(remains))
+  List.filled_by(remains.most_failures + 1, k => Row {
+    combinations: remains.combinations[k],
+    losing: losing[k],
+    amount_lost: amounts[k],
   })
-}
-
-// Returns just the losing counts of those rows. It's run for each set of dead racks, so it stops
-// early where it can, and leaves out the pieces that so few failures can't lose.
-pub fn losing_with_dead(placement: Placement, dead: [Disk], limit: Size) -> List<Nat> {
-  claim result.size == min(limit, placement.disks_outside(dead).size) + 1
-  claim every k, count in result { count.value() == placement.losing(dead, k) }
-
-  disks = numbered(placement.disk_names.size).filter(disk => not dead.has(disk))
-  prove disks == placement.disks_outside(dead)
-  proof disks_outside_differ(placement, dead)
-  most_failures = min(limit, disks.size)
-  lookup = DeadDisks(dead, placement.disk_names.size)
-  if placement.pieces.any(piece => lookup.lose(piece)) {
-    prove every k in 0..most_failures + 1 {
-      placement.losing(dead, k) == binomial(disks.size, k)
-    } by {
-      all_combinations_lose(placement, dead, k)
-    }
-
-    return pascal.combinations(disks.size, most_failures)
-  }
-
-  proof choices.choices_at_the_ends(disks, 0)
-  if most_failures == 0 { return [Nat.zero()] }
-
-  var exposures = List<Exposure>()
-  for at, piece in placement.pieces {
-    // The pieces that are left out make no difference to any combination within the limit.
-    invariant every k in 0..most_failures + 1 {
-      lose_together(placement.pieces[..at], dead, exposures, disks, k)
-    }
-
-    exposure = exposure_of(piece, lookup) else panic("no piece is lost yet")
-    spec (before, left) = (exposures, exposure)
-    if exposure.may_be_lost(most_failures) { exposures.push(exposure) }
-    prove every k in 0..most_failures + 1 {
-      lose_together(placement.pieces[..at] + [piece], dead, exposures, disks, k)
-    } by {
-      one_more_exposure(
-        placement.pieces[..at],
-        piece,
-        dead,
-        before,
-        left,
-        exposures,
-        disks,
-        k,
-        most_failures,
-      )
-    }
-  }
-
-  count_losing(exposures, disks, most_failures)
-}
-
-fn count_losing(take exposures: List<Exposure>, disks: [Disk], limit: Size) -> List<Nat> {
-  proved require has_no_repeats(disks) and are_on(exposures, disks)
-  claim result.size == limit + 1
-  claim every k, count in result { count.value() == losing(old exposures, disks, k) }
-
-  kept = thinning.thin(exposures, limit)
-  prove every k in 0..limit + 1 { losing(kept, disks, k) == losing(old exposures, disks, k) } by {
-    thinning.same_counts(kept, old exposures, disks, k)
-  }
-
-  pools.count_by_pools(kept, disks, limit)
-}
-
-fn add_size(edit size_by_shape: Map<Shape, Nat>, shape: Shape, size: Nat) {
-  claim every other, _ in size_by_shape { other == shape or (old size_by_shape).has(other) }
-  claim every disk_count: Size {
-    every k: Size {
-      amount_by_shapes(size_by_shape.entry_list(), disk_count, k)
-        == amount_by_shapes((old size_by_shape).entry_list(), disk_count, k)
-          + size.value() * shape.losing(disk_count, k)
-    }
-  }
-
-  edit total = size_by_shape.get_or_insert(shape, Nat.zero())
-  total = total.add(size)
-}
-
-// Unlike chances, amounts do add up across pieces. So each piece contributes its size once for
-// every combination that loses it, whatever else that combination loses.
-fn amounts_lost(size_by_shape: Map<Shape, Nat>, disk_count: Size, limit: Size) -> List<Nat> {
-  proved require limit <= disk_count
-  proved require every shape, _ in size_by_shape { shape.fragments.size <= disk_count }
-  claim result.size == limit + 1
-  claim every k, amount in result {
-    amount.value() == amount_by_shapes(size_by_shape.entry_list(), disk_count, k)
-  }
-
-  var amounts = List.filled(limit + 1, Nat.zero())
-  entries = size_by_shape.entry_list()
-  for at, entry in entries {
-    invariant every k, amount in amounts {
-      amount.value() == amount_by_shapes(entries[..at], disk_count, k)
-    }
-
-    counts = entry.key.count_for_one_piece(disk_count, limit)
-    amounts = List.filled_by(limit + 1, k => amounts[k].add(entry.value.mul(counts[k])))
-  }
-
-  amounts
-}
-
-// Every fragment is looked up for each set of dead racks, so the dead disks are put in a table.
-type DeadDisks { disks: [Disk], is_dead: List<Bool> }
-  claim every disk, is_dead in @is_dead { is_dead == @disks.has(disk) }
-
-fn DeadDisks.new(disks: [Disk], disk_count: Size) -> DeadDisks {
-  DeadDisks { disks, is_dead: List.filled_by(disk_count, disk => disks.has(disk)) }
-}
-
-fn DeadDisks.lose(self, piece: Piece) -> Bool {
-  proved require every disk in piece.disks { disk < @is_dead.size }
-  claim result == piece.has_too_few(@disks, [])
-
-  piece.disks.count(disk => not @is_dead[disk]) < piece.needs
-}
-
-// Returns what's left of a piece without the dead disks, or none if they lose it by themselves.
-fn exposure_of(piece: Piece, lookup: DeadDisks) -> Exposure? {
-  spec dead = lookup.disks
-
-  proved require every disk in piece.disks { disk < lookup.is_dead.size }
-  claim (result is none) == piece.has_too_few(dead, [])
-  claim if result is some(left) {
-    every disk in left.disks { piece.disks.has(disk) and not dead.has(disk) }
-  }
-
-  claim every outage: Outage {
-    piece.has_too_few(dead, outage.failed)
-      == if result is some(left) { left.is_lost(outage.failed) } else { true }
-  }
-
-  disks = piece.disks.filter(disk => not lookup.is_dead[disk])
-  prove every outage: Outage {
-    piece.disks.count(disk => not dead.has(disk) and not outage.failed.has(disk))
-      == disks.size - disks.count(disk => outage.failed.has(disk))
-  }
-
-  Exposure { spare: try Size.of(disks.size - piece.needs), disks }
 }
 
 // A larger rack leaves fewer disks to fail, so it may have fewer rows.

@@ -44,7 +44,7 @@ proof fn all_lose_beside(placement: Placement, k: Int, dead: [Int], more: Int) {
   require 0 <= k <= more, placement.losing([], k) == placement.combinations([], k).size
   claim placement.losing(dead, more) == placement.combinations(dead, more).size
 
-  risk.disks_outside_differ(placement, dead)
+  remains.disks_outside_differ(placement, dead)
   choices.choices_are_real(placement.disks_outside(dead), more)
   choices.choices_have_no_repeats(placement.disks_outside(dead), more)
   prove every failed in placement.combinations(dead, more) {
@@ -61,7 +61,7 @@ proof fn larger_set_loses(placement: Placement, k: Int, dead: [Int], failed: [In
   require every disk in failed { 0 <= disk < placement.disk_names.size }
   claim any_lost(placement.pieces, dead, failed)
 
-  risk.disks_outside_differ(placement, [])
+  remains.disks_outside_differ(placement, [])
   choices.each_set_is_chosen_once(placement.disks_outside([]), failed[..k])
   fewer =
     placement.combinations([], k).first_where(each => is_permutation(each, failed[..k])) else never

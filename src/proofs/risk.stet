@@ -1,147 +1,6 @@
 // Lemmas that tie the rows to a placement's combinations.
 part of risk
 
-pub proof fn disks_outside_differ(placement: Placement, dead: [Int]) {
-  claim has_no_repeats(placement.disks_outside(dead))
-  claim every disk in 0..placement.disk_names.size {
-    dead.has(disk) or placement.disks_outside(dead).has(disk)
-  }
-
-  choices.range_has_no_repeats(0, placement.disk_names.size)
-}
-
-spec fn times_lost(piece: Piece, dead: [Int], disks: [Int], k: Int) -> Int {
-  choices(disks, k).count(failed => piece.has_too_few(dead, failed))
-}
-
-spec fn amount_by_pieces(pieces: [Piece], dead: [Int], disks: [Int], k: Int) -> Int {
-  pieces.sum(piece => piece.size.value() * times_lost(piece, dead, disks, k))
-}
-
-spec fn amount_by_shapes(sizes: [MapEntry<Shape, Nat>], disk_count: Int, k: Int) -> Int {
-  sizes.sum(entry => entry.value.value() * entry.key.losing(disk_count, k))
-}
-
-proof fn amounts_add_up(pieces: [Piece], dead: [Int], disks: [Int], k: Int) {
-  claim choices(disks, k).sum(failed => size_lost(pieces, dead, failed))
-    == amount_by_pieces(pieces, dead, disks, k)
-
-  sum_by_rows_or_columns(
-    choices(disks, k),
-    pieces,
-    (failed, piece) => if piece.has_too_few(dead, failed) { piece.size.value() } else { 0 },
-    failed => size_lost(pieces, dead, failed),
-    piece => piece.size.value() * times_lost(piece, dead, disks, k),
-  )
-}
-
-proof fn always_lost(piece: Piece, dead: [Int], disks: [Int], k: Int) {
-  require every outage: Outage { piece.has_too_few(dead, outage.failed) }
-  claim times_lost(piece, dead, disks, k) == choices(disks, k).size
-
-  prove every failed in choices(disks, k) {
-    piece.has_too_few(dead, Outage { dead, failed }.failed)
-  }
-}
-
-proof fn exposure_counts_alike(
-  piece: Piece,
-  dead: [Int],
-  exposure: Exposure,
-  disks: [Int],
-  k: Int,
-) {
-  require every outage: Outage {
-    piece.has_too_few(dead, outage.failed) == exposure.is_lost(outage.failed)
-  }
-
-  claim times_lost(piece, dead, disks, k) == losing([exposure], disks, k)
-
-  prove every failed in choices(disks, k) {
-    piece.has_too_few(dead, failed) == exposure.is_lost(failed)
-  } by {
-    name_outage(Outage { dead, failed })
-  }
-}
-
-proof fn exposures_count_alike(
-  placement: Placement,
-  dead: [Int],
-  is_already_lost: Bool,
-  exposures: [Exposure],
-  k: Int,
-) {
-  spec disks = placement.disks_outside(dead)
-
-  require every outage: Outage {
-    any_lost(placement.pieces, dead, outage.failed)
-      == (is_already_lost or some_exposure_lost(exposures, outage.failed))
-  }
-
-  claim placement.losing(dead, k)
-    == if is_already_lost { choices(disks, k).size } else { losing(exposures, disks, k) }
-
-  prove every failed in choices(disks, k) {
-    any_lost(placement.pieces, dead, failed)
-      == (is_already_lost or some_exposure_lost(exposures, failed))
-  } by {
-    name_outage(Outage { dead, failed })
-  }
-}
-
-proof fn all_combinations_lose(placement: Placement, dead: [Int], k: Int) {
-  spec disks = placement.disks_outside(dead)
-
-  require any_lost(placement.pieces, dead, [])
-
-  claim placement.losing(dead, k) == binomial(disks.size, k)
-
-  choices.number_of_choices(disks, k)
-  piece = placement.pieces.first_where(each => each.has_too_few(dead, [])) else never
-  prove every failed in choices(disks, k) { piece.has_too_few(dead, failed) }
-  prove every failed in choices(disks, k) { any_lost(placement.pieces, dead, failed) }
-}
-
-// The same combinations of k of the disks lose some of the pieces, and some of the exposures.
-spec fn lose_together(
-  pieces: [Piece],
-  dead: [Int],
-  exposures: [Exposure],
-  disks: [Int],
-  k: Int,
-) -> Bool {
-  every failed in choices(disks, k) {
-    any_lost(pieces, dead, failed) == some_exposure_lost(exposures, failed)
-  }
-}
-
-proof fn one_more_exposure(
-  done: [Piece],
-  piece: Piece,
-  dead: [Int],
-  before: [Exposure],
-  exposure: Exposure,
-  after: [Exposure],
-  disks: [Int],
-  k: Int,
-  limit: Int,
-) {
-  require lose_together(done, dead, before, disks, k), has_no_repeats(disks), k <= limit
-  require after == before + [exposure] or (after == before and exposure.survives_any(limit))
-  require every outage: Outage {
-    piece.has_too_few(dead, outage.failed) == exposure.is_lost(outage.failed)
-  }
-
-  claim lose_together(done + [piece], dead, after, disks, k)
-
-  if exposure.survives_any(limit) { survives_each_choice(exposure, disks, k, limit) }
-  prove every failed in choices(disks, k) {
-    piece.has_too_few(dead, failed) == exposure.is_lost(failed)
-  } by {
-    name_outage(Outage { dead, failed })
-  }
-}
-
 proof fn merged_rows_are_the_same(
   rows: [Row],
   merged: Placement,
