@@ -48,7 +48,15 @@ const lost_output: u8 = 3
 
 fn name_of(file: cli.File) -> Text { printf.replace_control_chars(file.text()) }
 
+// A file goes by its own name, with its number added if the other file's name is the same.
+spec fn is_title(title: Str, own: Str, other: Str, number: Str) -> Bool {
+  if own == other { title == own + number } else { title == own }
+}
+
 fn names_of(first: cli.File, second: cli.File) -> report.Names {
+  claim is_title(result.first, name_of(first), name_of(second), " (1)")
+  claim is_title(result.second, name_of(second), name_of(first), " (2)")
+
   report.Names(name_of(first), name_of(second))
 }
 
