@@ -8,8 +8,8 @@ import ./comparison
 import ./map_file
 import ./overall { Outlook }
 import ./placement { Placement }
-import ./report
-import ./risk { Assessment }
+import ./report { Findings, Style }
+import ./risk
 
 // Counts the combinations of disk failures that lose data.
 data Options {
@@ -36,8 +36,8 @@ fn Options.chances(self) -> Chances? {
   Chances { disk: @disk_chance else Chance.zero(), rack: @rack_chance else Chance.zero() }
 }
 
-fn Options.notation(self) -> report.Notation {
-  if @one_in { :one_in } else { :percent }
+fn Options.style(self) -> Style {
+  Style { notation: if @one_in { :one_in } else { :percent }, shows_each_rack: @each_rack }
 }
 
 type Failure { exit_code: u8, message: Text }
@@ -93,42 +93,42 @@ spec fn is_outlook_of(outlook: Outlook?, placement: Placement, options: Options)
     and known.range.describes(placement, known.chances, options.up_to)
 }
 
-fn outlook_of(placement: Placement, assessment: Assessment, options: Options) -> Outlook? {
-  proved require assessment.describes(placement, options.up_to)
-  claim is_outlook_of(result, placement, options)
-  claim if result is some(outlook) { outlook.chances == options.chances() }
+spec fn are_findings_of(findings: Findings, placement: Placement, options: Options) -> Bool {
+  findings.placement == placement
+    and findings.assessment.describes(placement, options.up_to)
+    and is_outlook_of(findings.outlook, placement, options)
+}
 
-  overall.assess(placement, assessment, try options.chances(), options.up_to)
+fn examine(take placement: Placement, options: Options) -> Findings {
+  claim are_findings_of(result, old placement, options)
+  claim if result.outlook is some(outlook) { outlook.chances == options.chances() }
+
+  assessment = risk.assess(placement, options.up_to)
+  outlook =
+    options.chances().map(chances => overall.assess(placement, assessment, chances, options.up_to))
+  Findings { placement, assessment, outlook }
 }
 
 fn report_on_one(options: Options) -> Text {
-  claim before report.of_placement(title, shown, risks, _, odds, _) {
+  claim before report.of_placement(title, shown, _) {
     last load(options.map) returned loaded
       and title == name_of(options.map)
-      and shown == loaded
-      and risks.describes(loaded, options.up_to)
-      and is_outlook_of(odds, loaded, options)
+      and are_findings_of(shown, loaded, options)
   }
 
   claim if succeeds { report.of_placement returned result }
 
-  placement = load(options.map)
-  assessment = risk.assess(placement, options.up_to)
-  outlook = outlook_of(placement, assessment, options)
-  (each_rack, notation) = (options.each_rack, options.notation())
-  report.of_placement(name_of(options.map), placement, assessment, each_rack, outlook, notation)
+  report.of_placement(name_of(options.map), examine(load(options.map), options), options.style())
 }
 
 fn report_on_two(options: Options, other: cli.File) -> Text {
   // Each file's tables and warnings are under its own name.
-  claim before report.of_placement(title, shown, risks, _, odds, _) {
-    risks.describes(shown, options.up_to)
-      and is_outlook_of(odds, shown, options)
-      and any load(file) returned loaded {
-        shown == loaded
-          and ((file == options.map and title == names_of(options.map, other).first)
-            or (file == other and title == names_of(options.map, other).second))
-      }
+  claim before report.of_placement(title, shown, _) {
+    any load(file) returned loaded {
+      are_findings_of(shown, loaded, options)
+        and ((file == options.map and title == names_of(options.map, other).first)
+          or (file == other and title == names_of(options.map, other).second))
+    }
   }
 
   // So are the counts that the verdict is on, and they're counts of the same combinations.
@@ -155,32 +155,28 @@ fn report_on_two(options: Options, other: cli.File) -> Text {
       }
   }
 
-  names = names_of(options.map, other)
-  first = load(options.map)
-  second = load(other)
-  if comparison.mismatched_disk(first, second) is some(disk) {
+  // A mistake in either map is reported before the slow work on the first one starts.
+  (first_map, second_map) = (load(options.map), load(other))
+  if comparison.mismatched_disk(first_map, second_map) is some(disk) {
     message = "can't compare the maps: they don't both have disk {disk} in the same rack"
     fail Failure { exit_code: invalid_map, message }
   }
 
-  first_risk = risk.assess(first, options.up_to)
-  second_risk = risk.assess(second, options.up_to)
-  contests = comparison.contests(first_risk, second_risk)
+  (first, second) = (examine(first_map, options), examine(second_map, options))
+  contests = comparison.contests(first.assessment, second.assessment)
   proof comparison.contests_are_the_placements_own(
-    first, second, first_risk, second_risk, options.up_to,
+    first.placement, second.placement, first.assessment, second.assessment, options.up_to,
   )
-  first_outlook = outlook_of(first, first_risk, options)
-  second_outlook = outlook_of(second, second_risk, options)
-  (each_rack, notation) = (options.each_rack, options.notation())
+  names = names_of(options.map, other)
   sections = [
-    report.of_placement(names.first, first, first_risk, each_rack, first_outlook, notation),
-    report.of_placement(names.second, second, second_risk, each_rack, second_outlook, notation),
+    report.of_placement(names.first, first, options.style()),
+    report.of_placement(names.second, second, options.style()),
     report.of_comparison(names, contests, options.up_to),
   ]
-  var text = sections.join("\n") + report.size_note(first, second)
-  if first_outlook is some(ours) and second_outlook is some(theirs) {
+  var text = sections.join("\n") + report.size_note(first.placement, second.placement)
+  if first.outlook is some(ours) and second.outlook is some(theirs) {
     proof overall.safer_is_really_safer(
-      ours.range, theirs.range, first, second, ours.chances, options.up_to,
+      ours.range, theirs.range, first.placement, second.placement, ours.chances, options.up_to,
     )
     text.add(report.safety_text(names, overall.compare(ours.range, theirs.range)))
   }

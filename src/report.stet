@@ -17,14 +17,14 @@ const max_pieces_named = 3
 // How chances of loss are written. One that has no "1 in N" keeps its percentage.
 pub type Notation = percent | one_in
 
-pub fn of_placement(
-  name: Str,
-  placement: Placement,
-  assessment: Assessment,
-  shows_each_rack: Bool,
-  outlook: Outlook?,
-  notation: Notation,
-) -> Text {
+pub data Style { notation: Notation, shows_each_rack: Bool }
+
+// All that's worked out about one map. It has an outlook if any chances were given.
+pub data Findings { placement: Placement, assessment: Assessment, outlook: Outlook? }
+
+pub fn of_placement(name: Str, findings: Findings, style: Style) -> Text {
+  Findings { placement, assessment, outlook } = findings
+  Style { notation, shows_each_rack } = style
   var text = heading(name, placement) + empty_disks_note(placement)
   text.add(risk_table("No dead rack", assessment.no_rack.rows, notation))
   any_rack = "Any one rack dead, and failed disks in the others"
