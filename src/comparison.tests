@@ -1,5 +1,6 @@
 import ./map_file
 import ./model { World }
+import ./ranking { contests }
 import ./risk
 
 fn contests_of(first: World, second: World, limit: Size) -> List<Contest> {
@@ -24,19 +25,4 @@ test "the verdict agrees with the model, and a higher limit keeps it unless it's
   if found is :win(_, at) and not list[at].is_provisional(limit) {
     expect decide(contests_of(first, second, limit + 1)) == found
   }
-}
-
-fn mismatch_with(racks: Str) -> Text? {
-  piece = "\npiece p size 1 needs 1 on a"
-  mismatched_disk(
-    map_file.parse("rack x holds a b\nrack y holds c{piece}"),
-    map_file.parse("{racks}{piece}"),
-  )
-}
-
-test mismatch_with {
-  "rack y holds c\nrack x holds b a"   => none
-  "rack x holds a\nrack y holds b c"   => "b"
-  "rack x holds a b"                   => "c"
-  "rack x holds a b\nrack y holds c d" => "d"
 }

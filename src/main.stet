@@ -4,12 +4,13 @@ import io
 import printf
 import system
 import ./chance { Chance, Chances }
-import ./comparison
 import ./map_file
 import ./overall { Outlook }
 import ./placement { Placement }
+import ./ranking
 import ./report { Findings, Style }
 import ./risk
+import ./same_disks
 
 // Counts the combinations of disk failures that lose data.
 data Options {
@@ -138,8 +139,8 @@ fn report_on_two(options: Options, other: cli.File) -> Text {
       and any load(one_file) returned one {
         one_file == options.map and any load(other_file) returned another {
           other_file == other
-            and comparison.have_same_disks(one, another)
-            and comparison.are_contests_of(list, one, another, options.up_to)
+            and same_disks.have_same_disks(one, another)
+            and ranking.are_contests_of(list, one, another, options.up_to)
         }
       }
   }
@@ -157,14 +158,14 @@ fn report_on_two(options: Options, other: cli.File) -> Text {
 
   // A mistake in either map is reported before the slow work on the first one starts.
   (first_map, second_map) = (load(options.map), load(other))
-  if comparison.mismatched_disk(first_map, second_map) is some(disk) {
+  if same_disks.mismatched_disk(first_map, second_map) is some(disk) {
     message = "can't compare the maps: they don't both have disk {disk} in the same rack"
     fail Failure { exit_code: invalid_map, message }
   }
 
   (first, second) = (examine(first_map, options), examine(second_map, options))
-  contests = comparison.contests(first.assessment, second.assessment)
-  proof comparison.contests_are_the_placements_own(
+  contests = ranking.contests(first.assessment, second.assessment)
+  proof ranking.contests_are_the_placements_own(
     first.placement, second.placement, first.assessment, second.assessment, options.up_to,
   )
   names = names_of(options.map, other)

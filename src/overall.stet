@@ -6,12 +6,12 @@ import big { Nat, power }
 import parallel
 import ./chance { Chances }
 import ./choices { choices }
-import ./comparison { Side }
 import ./counting
 import ./fraction { Fraction }
 import ./outcomes { certainty, chance_of_loss, counted_loss, counted_loss_with }
 import ./piece_risk { PieceRisks }
 import ./placement { Disk, Placement, lose_alike }
+import ./ranking { Side }
 import ./remains { Remains }
 import ./risk { Assessment }
 

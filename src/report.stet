@@ -1,12 +1,13 @@
 // Words the results for a terminal.
 import unicode
 import ./chance { Chances }
-import ./comparison { Contest, Side }
+import ./comparison
 import ./fraction { Fraction, is_decimal_of }
 import ./one_in { Rounding, Whole, is_one_in }
 import ./outcomes { certainty, chance_of_loss }
 import ./overall { Outlook, Range, Safety }
 import ./placement { Disk, Piece, Placement }
+import ./ranking { Contest, Side }
 import ./risk { Assessment, Row }
 import ./witness { Loss }
 
