@@ -4,7 +4,7 @@ import ./placement { Placement, any_lost }
 import ./ranking { Contest, Side, are_contests_of, combinations, has_contest, losing, rank }
 import ./remains
 
-part proofs/comparison
+part comparison_theorems, proofs/comparison
 
 // `at` is the position of the contest that decided it.
 pub type Verdict = tie | win(side: Side, at: Size)
@@ -34,105 +34,10 @@ pub fn decide(list: [Contest]) -> Verdict {
   :tie
 }
 
-// Any other winner still wins at a higher limit.
-pub proof fn higher_limit_keeps_the_winner(
-  list: [Contest],
-  longer: [Contest],
-  first: Placement,
-  second: Placement,
-  limit: Size,
-  higher: Size,
-) {
-  require are_contests_of(list, first, second, limit)
-  require are_contests_of(longer, first, second, higher), limit <= higher
-  claim if decide(list) is :win(side, at) and not list[at].is_provisional(limit) {
-    decide(longer) is :win(later, _) and later == side
-  }
-
-  // The deciding row is still there, and all that come before it are still level.
-  if decide(list) is :win(_, at) and not list[at].is_provisional(limit) {
-    prove has_contest(longer, list[at].has_dead_rack, list[at].failures)
-    prove every contest in longer {
-      if rank(contest) < rank(list[at]) { contest.first.value() == contest.second.value() }
-    }
-  }
-}
-
 // Whether every combination of the most disks that were counted loses something, under both
 // placements. Then so does every larger one, with or without a dead rack, and a tie is final.
 pub fn ends_in_certain_loss(list: [Contest]) -> Bool {
   list.last_where(contest => not contest.has_dead_rack) is some(last)
     and last.first == last.combinations
     and last.second == last.combinations
-}
-
-// Such a tie is still a tie at a higher limit.
-pub proof fn higher_limit_keeps_the_tie(
-  list: [Contest],
-  longer: [Contest],
-  first: Placement,
-  second: Placement,
-  limit: Size,
-  higher: Size,
-) {
-  require are_contests_of(list, first, second, limit)
-  require are_contests_of(longer, first, second, higher), limit <= higher
-  claim if decide(list) is :tie and ends_in_certain_loss(list) { decide(longer) is :tie }
-
-  if decide(list) is :tie and ends_in_certain_loss(list) {
-    last = list.last_where(contest => not contest.has_dead_rack) else never
-    prove every contest in longer {
-      if contest.failures > limit { contest.first.value() == contest.second.value() }
-    } by {
-      certain_loss_stays(first, last.failures, contest.has_dead_rack, contest.failures)
-      certain_loss_stays(second, last.failures, contest.has_dead_rack, contest.failures)
-    }
-  }
-}
-
-// Swapping the placements swaps the winner, and changes nothing else.
-pub proof fn order_is_ignored(list: [Contest], swapped: [Contest]) {
-  require swapped.size == list.size
-  require every i in 0..list.size {
-    swapped[i].first == list[i].second and swapped[i].second == list[i].first
-  }
-
-  claim match decide(list) {
-    :tie => decide(swapped) is :tie
-    :win(side, at) => decide(swapped) is :win(other, other_at) and other != side and other_at == at
-  }
-}
-
-// In terms of the placements themselves, a tie means that no count within the limit differs.
-pub proof fn tie_means_equal_counts(
-  list: [Contest],
-  first: Placement,
-  second: Placement,
-  limit: Int,
-) {
-  require are_contests_of(list, first, second, limit)
-  claim (decide(list) is :tie) == every k in 0..limit + 1 {
-    losing(first, false, k) == losing(second, false, k)
-      and losing(first, true, k) == losing(second, true, k)
-  }
-}
-
-// Nothing is lost to k failed disks, or to fewer than k failures of which one may be a dead rack.
-spec fn survives(placement: Placement, k: Int) -> Bool {
-  (every disks in 0..k + 1 { losing(placement, false, disks) == 0 })
-    and every disks in 0..k - 1 { losing(placement, true, disks) == 0 }
-}
-
-// A placement that can lose data to k failed disks is beaten by one that survives them and any
-// fewer failures. So it never beats one that survives any k failures.
-pub proof fn survivor_wins(
-  list: [Contest],
-  first: Placement,
-  second: Placement,
-  limit: Int,
-  k: Int,
-) {
-  require are_contests_of(list, first, second, limit), 0 <= k <= limit
-  claim if survives(first, k) and second.losing([], k) > 0 { decide(list) is :win(:first, _) }
-  claim if survives(second, k) and first.losing([], k) > 0 { decide(list) is :win(:second, _) }
 }

@@ -2,7 +2,7 @@
 import big { Nat }
 import ./choices
 import ./placement { Placement }
-import ./risk { Assessment }
+import ./risk { Assessment, Row }
 
 part proofs/ranking
 
@@ -29,7 +29,7 @@ pub spec fn has_contest(list: [Contest], has_dead_rack: Bool, failures: Int) -> 
   list.any(contest => contest.has_dead_rack == has_dead_rack and contest.failures == failures)
 }
 
-spec fn rows_for(assessment: Assessment, has_dead_rack: Bool) -> List<risk.Row> {
+spec fn rows_for(assessment: Assessment, has_dead_rack: Bool) -> List<Row> {
   if has_dead_rack { assessment.any_rack } else { assessment.no_rack.rows }
 }
 
@@ -51,13 +51,16 @@ spec fn has_rows_below(list: [Contest], first: Assessment, end: Int) -> Bool {
     and every k in 0..min(end - 1, first.any_rack.size) { has_contest(list, true, k) }
 }
 
-fn have_same_combinations(ours: [risk.Row], theirs: [risk.Row]) -> Bool {
+fn have_same_combinations(ours: [Row], theirs: [Row]) -> Bool {
   ours.size == theirs.size and every k, row in ours { row.combinations == theirs[k].combinations }
 }
 
 // Lists the contests with the fewest failures first, since those are the likeliest: 0 disks,
 // 1 disk, a rack, 2 disks, a rack and 1 disk, and so on.
 pub fn contests(first: Assessment, second: Assessment) -> List<Contest> {
+  // Placements of the same disks always meet these, but that isn't proved, since the two may number
+  // their disks and racks differently. So they're checked on each call. A contest has one count of
+  // combinations for both sides, and the proof that a tie is final rests on that.
   require have_same_combinations(first.no_rack.rows, second.no_rack.rows)
   require have_same_combinations(first.any_rack, second.any_rack)
 
@@ -69,27 +72,27 @@ pub fn contests(first: Assessment, second: Assessment) -> List<Contest> {
     invariant every contest in list { contest.all_failures() < total }
 
     if total < first.no_rack.rows.size {
-      list.push(Contest {
-        has_dead_rack: false,
-        failures: total,
-        combinations: first.no_rack.rows[total].combinations,
-        first: first.no_rack.rows[total].losing,
-        second: second.no_rack.rows[total].losing,
-      })
+      list.push(
+        Contest.between(first.no_rack.rows, second.no_rack.rows, total, has_dead_rack: false)
+      )
     }
 
     if 1 <= total <= first.any_rack.size {
-      list.push(Contest {
-        has_dead_rack: true,
-        failures: total - 1,
-        combinations: first.any_rack[total - 1].combinations,
-        first: first.any_rack[total - 1].losing,
-        second: second.any_rack[total - 1].losing,
-      })
+      list.push(Contest.between(first.any_rack, second.any_rack, total - 1, has_dead_rack: true))
     }
   }
 
   list
+}
+
+fn Contest.between(ours: [Row], theirs: [Row], failures: Size, has_dead_rack: Bool) -> Contest {
+  Contest {
+    has_dead_rack,
+    failures,
+    combinations: ours[failures].combinations,
+    first: ours[failures].losing,
+    second: theirs[failures].losing,
+  }
 }
 
 // A placement's losing combinations of k disks, with no dead rack or with any one.
