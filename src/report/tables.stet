@@ -10,7 +10,7 @@ fn risk_table(title: Str, rows: [Row], notation: Notation) -> Text {
       "{failures}",
       "{row.combinations}",
       "{row.losing}",
-      chance_cell(row.chance(), notation),
+      chance_text(row.chance(), notation, shows_fraction: true),
       amount_text(row.expected_loss()),
     ])
   }
