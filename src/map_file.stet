@@ -7,12 +7,13 @@ import printf
 import unicode
 import ./placement { Disk, Piece, Placement, Rack, are_on_real_disks, has_each_disk_once }
 
-part map_grammar
+part map_grammar, map_joins
 
 // `line` counts from 1, and is none for a mistake in the map as a whole.
 pub data Mistake { line: Int?, message: Text }
 
-type Line { number: Int, words: List<Str> }
+// `words` are those before any comment, which begins at the first word that starts with #.
+type Line { number: Int, source: Str, words: List<Str>, comment: List<Str> }
 
 // What the lines so far have declared.
 type Reader {
@@ -71,10 +72,9 @@ pub fn parse(text: Str) -> Placement {
 
     proof one_more_line(lines, index, "rack")
     line = split_line(index + 1, source)
-    if piece_in_comment(source) is some(name) {
-      fail line.mistake("piece {name} is inside a comment: is a line break missing?")
-    }
-
+    line.check_has_no_break()
+    line.check_words_are_safe_to_print()
+    line.check_comment_has_no_piece()
     match line.words {
       ["rack", ..] => reader.add_rack(line)
       ["piece", ..] | [] => {}
@@ -99,70 +99,24 @@ pub fn parse(text: Str) -> Placement {
   Placement(reader.disks.keys(), reader.racks.values(), reader.pieces.values())
 }
 
-const has_control = "the line has a control character"
-
-// This leaves out the tab, and includes Unicode's separators of lines and paragraphs.
-fn is_control(char: Char) -> Bool {
-  char != '\t' and char is '\u{0}'..='\u{1f}' | '\u{7f}'..='\u{9f}' | '\u{2028}' | '\u{2029}'
-}
-
-// Returns the words before any comment.
 fn split_line(number: Int, source: Str) -> Line {
-  claim if succeeds { result.words == statement(source) and is_one_line(source) }
+  claim result.source == source and result.words == statement(source)
 
-  // An editor may show these as line breaks, and what follows would join a rack or a comment.
-  if source.trim().has('\r') {
-    fail Mistake { line: number, message: "the line has a CR with no LF after it" }
-  }
-
-  if source.trim().chars.any(char => is_control(char)) {
-    fail Mistake { line: number, message: has_control }
-  }
-
-  var words = List<Str>()
-  for word in source.words() {
-    invariant words + _rest.remaining() == source.word_list()
-
-    // So the word that stops the loop is the first that begins a comment.
-    invariant every done in words { not done.starts_with("#") }
-
-    if word.starts_with("#") { break }
-    if word.chars.any(char => char.is_unsafe_to_print()) {
-      fail Mistake { line: number, message: has_control }
-    }
-
-    words.push(word)
-  }
-
-  Line { number, words }
-}
-
-// Returns the name of a piece whose line has run into this one's comment. A piece that's commented
-// out has only a space or # signs before it.
-fn piece_in_comment(source: Str) -> Text? {
-  if not source.has('#') { return none }
-  words = source.words().list()
-  start = try words.find_where(word => word.starts_with("#"))
-  for at in start..words.size {
-    [joined, name, "size", size, "needs", needs, "on", ..] = words[at..] else continue
-    before = joined.strip_suffix("piece") else continue
-
-    // A piece's own line may say "needs +1".
-    if before.bytes.any(byte => byte != '#')
-        and is_whole(size)
-        and is_whole(needs.trim_prefix("+")) {
-      return printf.replace_control_chars(name)
-    }
-  }
-
-  none
-}
-
-fn is_whole(word: Str) -> Bool {
-  not word.is_empty() and word.bytes.all(byte => byte.is_digit())
+  var words = source.words().list()
+  comment = words.split_off(words.find_where(word => word.starts_with("#")) else words.size)
+  Line { number, source, words, comment }
 }
 
 fn Line.mistake(self, message: Str) -> Mistake { Mistake { line: @number, message } }
+
+const has_control = "the line has a control character"
+
+// Only these words can end up in a report, so a comment may have marks that change its direction.
+fn Line.check_words_are_safe_to_print(self) {
+  if @words.any(word => word.chars.any(char => char.is_unsafe_to_print())) {
+    fail @mistake(has_control)
+  }
+}
 
 // A character that can't be seen would let one rack or disk pass for two, or two for one.
 fn Line.check_names_are_visible(self) {
@@ -199,11 +153,7 @@ fn Reader.add_rack(edit self, line: Line) {
     invariant is_numbered(@disks) and @disks.size == old @disks.size + disks.size
     invariant disks == range_list(old @disks.size, @disks.size)
 
-    // Every rack's or piece's line has one of these words, so it can't pass for more disks.
-    if disk_name is "holds" | "needs" {
-      fail line.mistake("'{disk_name}' can't name a disk: is a line break missing?")
-    }
-
+    line.check_can_name_a_disk(disk_name)
     if @disks.has(disk_name) { fail line.mistake("disk {disk_name} is declared twice") }
     disk = @disks.size
     @disks[disk_name] = disk
