@@ -1,5 +1,5 @@
-// A slow and obvious model of the N in "1 in N", as README.md defines it. It tries every number
-// that N could be, and calls nothing of the program's.
+// A slow and obvious model of the N in "1 in N", as README.md and NOTES.md define it. It tries
+// every number that N could be, and calls nothing of the program's.
 
 // The whole numbers of at most three significant digits, from the least up, until one reaches
 // `bottom` / `top`.
