@@ -23,7 +23,6 @@ pub fn amounts_lost(remains: Remains) -> List<Nat> {
 
   var size_by_shape = Map<Shape, Nat>(), size_already_lost = Nat.zero()
   for at, piece in remains.placement.pieces {
-    invariant every shape, _ in size_by_shape { shape.fragments.size <= disks.size }
     invariant every k in 0..limit + 1 {
       amount_by_pieces(pieces[..at], dead, disks, k)
         == size_already_lost.value() * choices(disks, k).size

@@ -65,8 +65,6 @@ fn exposures_at_risk(remains: Remains) -> List<Exposure> {
 
   var exposures = List<Exposure>()
   for at, piece in remains.placement.pieces {
-    invariant are_on(exposures, disks)
-
     // The pieces that are left out make no difference to any combination within the limit.
     invariant every k in 0..limit + 1 { lose_together(pieces[..at], dead, exposures, disks, k) }
 

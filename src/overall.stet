@@ -277,7 +277,6 @@ fn Site.with_dead(self, dead_racks: [Size]) -> Weights {
   dead = @disks_of(dead_racks)
   remains = Remains(@merged, dead, @limit - dead_racks.size)
   others = remains.disks.size
-  prove others == @placement.disks_outside(dead).size
   losing = @losing(dead_racks, remains)
   by_failures = List.filled_by(remains.most_failures + 1, failed => {
     counts = Weights { counted: remains.combinations[failed], losing: losing[failed] }
@@ -289,6 +288,7 @@ fn Site.with_dead(self, dead_racks: [Size]) -> Weights {
         * by_failures.sum(part => part.of(must_lose))
       == @given_dead(must_lose, dead_racks)
   } by {
+    // Every combination of k disks is equally likely, so each part is one weight times a count.
     prove every k, part in by_failures {
       part.of(must_lose)
         == @chances.disk.weight(k, others)

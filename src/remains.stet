@@ -27,7 +27,6 @@ pub fn Remains.new(placement: Placement, dead: [Disk], limit: Size) -> Remains {
   claim result.most_failures == min(limit, result.disks.size)
 
   disks = numbered(placement.disk_names.size).filter(disk => not dead.has(disk))
-  prove disks == placement.disks_outside(dead)
   proof disks_outside_differ(placement, dead)
   most_failures = min(limit, disks.size)
   combinations = pascal.combinations(disks.size, most_failures)

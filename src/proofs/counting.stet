@@ -10,7 +10,6 @@ proof fn all_combinations_lose(placement: Placement, dead: [Int], k: Int) {
 
   piece = placement.pieces.first_where(each => each.has_too_few(dead, [])) else never
   lost_stays_lost(piece, dead, disks, k)
-  prove every failed in choices(disks, k) { any_lost(placement.pieces, dead, failed) }
 }
 
 // The same combinations of k of the disks lose some of the pieces, and some of the exposures.

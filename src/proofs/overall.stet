@@ -48,11 +48,6 @@ proof fn by_first_rack(site: Site, must_lose: Bool, dead_racks: [Int], first: In
   claim site.with_each_choice(must_lose, dead_racks, first, more)
     == site.with_each_choice(must_lose, dead_racks + [first], first + 1, more - 1)
       + site.with_each_choice(must_lose, dead_racks, first + 1, more)
-
-  later = range_list(first + 1, site.placement.racks.size)
-  prove every rest in choices(later, more - 1) {
-    dead_racks + ([first] + rest) == dead_racks + [first] + rest
-  }
 }
 
 proof fn by_next_rack(

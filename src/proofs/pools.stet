@@ -79,7 +79,6 @@ proof fn safe_or_losing(exposures: [Exposure], disks: [Int], k: Int) {
   claim surviving(exposures, disks, k) + losing(exposures, disks, k) == binomial(disks.size, k)
   claim if k > disks.size { surviving(exposures, disks, k) == 0 }
 
-  choices.number_of_choices(disks, k)
   choices.choices_at_the_ends(disks, k)
 }
 
